@@ -1,0 +1,83 @@
+// The racks to survey, and the cards that report on them.
+import addr
+import json { Json }
+import settings
+import system { Setting }
+import url
+import web
+import ./limiter
+import ./phasor
+
+// A rack's name is also one segment of a path on its card.
+pub type RackName = Text
+  where not it.is_blank() and not it.contains("/") and it != "." and it != "..",
+    "can't be blank, . or .., or have a slash"
+
+pub type Rating = phasor.Amps where 0 < it <= 1_000_000
+
+pub data Rack { name: RackName, rating: Rating }
+pub Rack is Json { rating as "neutral_rating_amps" }
+
+// No two cards have the same `address`, and no two racks have the same name.
+pub data Card { address: Text, site: web.Site, limit: limiter.Limit, racks: List<Rack> }
+
+// The inventory as it's written.
+pub data Listing { cards: List<ListedCard> }
+pub Listing is Json
+
+pub data ListedCard {
+  url: Setting,
+  request_limit: limiter.RequestCount,
+  window_seconds: limiter.WindowLength,
+  racks: List<Rack>,
+}
+
+pub type Mistake = bad_url(position: Int) | repeated_card(Text) | repeated_rack(Text) | no_racks
+
+pub Mistake is Shown {
+  fn text(self) -> LogLine {
+    match self {
+      :bad_url(position) => "cards[{position}].url isn't a plain http or https URL"
+      :repeated_card(address) => "the card at {address} is listed twice"
+      :repeated_rack(name) => "rack {name} is listed twice"
+      :no_racks => "the inventory has no racks"
+    }
+  }
+}
+
+// Returns a URL's host and port in one spelling, so that a card can't get two limiters.
+fn address_of(card_url: Str) -> Text? {
+  parts = try url.parse(card_url)
+  name = try parts.normalized_host()
+  host = match addr.parse(name.trim_prefix("[").trim_suffix("]"))?.unmapped() {
+    some(ip) => if ip is :v4(_) { "{ip}" } else { "[{ip}]" }
+    none => name
+  }
+
+  usual_port: u16 = if parts.normalized_scheme() == "https" { 443 } else { 80 }
+  "{host}:{parts.port else usual_port}"
+}
+
+fn ListedCard.card(self) -> Card? {
+  base = try settings.parse_url(@url)
+  site = web.site(base) catch _ { return none }
+  limit = limiter.Limit { requests: @request_limit, window: @window_seconds }
+  Card { address: try address_of(try site.address_of("/")), site, limit, racks: @racks }
+}
+
+pub fn Listing.checked_cards(self) -> List<Card> {
+  var cards = List<Card>(), addresses = Set<Text>(), names = Set<Text>()
+  for position, listed in @cards {
+    card = listed.card() else fail Mistake.bad_url(position)
+    if not addresses.add(card.address) { fail Mistake.repeated_card(card.address) }
+    for rack in card.racks {
+      if not names.add(rack.name) { fail Mistake.repeated_rack(rack.name) }
+    }
+
+    cards.push(card)
+  }
+
+  // An empty survey would pass, and look like a room with nothing wrong.
+  if names.is_empty() { fail Mistake.no_racks }
+  cards
+}
