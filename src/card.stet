@@ -1,0 +1,68 @@
+// The protocol of a management card: one request for a rack, and what its result means.
+import json
+import web
+import ./limiter { Cap }
+import ./phasor { Phase }
+
+const timeout = 5s
+
+// A card that asks for a longer wait is given up on, so that it can't hold up the whole report.
+const longest_pause = 5m
+
+// A phase is none if the card left it out, or gave something that can't be a measurement.
+pub data Reading { l1: Phase?, l2: Phase?, l3: Phase? }
+
+pub type Answer = reading(Reading) | failed(reason: Text)
+
+pub data Reply { answer: Answer, is_worth_retrying: Bool, cap: Cap, pause: Duration }
+
+// Sends one request at most. The client would resend by itself if a pooled connection dropped, and
+// the limiter wouldn't hear of that, so each request has a connection of its own.
+pub fn ask(site: web.Site, rack: Str) -> Reply {
+  api = web.Client { site, timeout, network: web.Network { reuse: :never } }
+  sent = api.send("/racks/{rack}", web.Request {})
+  :response(response) = sent else return Reply {
+    answer: :failed(sent.describe()),
+    is_worth_retrying: true,
+    cap: :unknown,
+    pause: 0s,
+  }
+
+  interpret(response, Clock.now())
+}
+
+fn interpret(response: web.Response, now: Moment) -> Reply {
+  answer = answer_in(response)
+  is_worth_retrying = answer is :failed(_) and response.status is 200 | 408 | 429 | 500..=599
+  pause = response.retry_after(now) else 0s
+  cap = if pause > longest_pause { Cap.announced(0) } else { cap_in(response) }
+  Reply { answer, is_worth_retrying, cap, pause }
+}
+
+fn answer_in(response: web.Response) -> Answer {
+  if response.status != 200 {
+    return :failed("the card answered with status {response.status}")
+  }
+
+  body = response.json() catch _ { return :failed("the card's answer isn't JSON") }
+  :reading(Reading {
+    l1: phase_in(body.at("L1")),
+    l2: phase_in(body.at("L2")),
+    l3: phase_in(body.at("L3")),
+  })
+}
+
+fn phase_in(node: json.Node) -> Phase? {
+  Phase.measured(try node.at("amps").as_float(), try node.at("degrees").as_float())
+}
+
+fn cap_in(response: web.Response) -> Cap {
+  header = response.header("x-ratelimit-limit") else {
+    return if response.status == 200 { :usual } else { :unknown }
+  }
+
+  requests = Size.of(header.to_int() else return :unknown) else return :unknown
+
+  // A 429 shows that the card has counted requests that we haven't, such as someone else's.
+  :announced(if response.status == 429 { min(requests, 1) } else { requests })
+}

@@ -1,0 +1,71 @@
+const one_phase = `{"L1": {"amps": 12.5, "degrees": -30}}`
+
+// Asks a card that gives this result.
+fn ask_card(result: web.SendResult) -> Reply {
+  var http = web.FakeHttp { replies: [result] }
+  reply = with Http = edit http { ask(web.site("http://pdu"), "row A") }
+  expect http.sent.map(request => request.url) == ["http://pdu/racks/row%20A"]
+  reply
+}
+
+fn cap_after(status: u16, limit: Str) -> Cap {
+  ask_card(web.reply(status, one_phase, [("X-RateLimit-Limit", limit)])).cap
+}
+
+test "each phase is read under its own name, with its angle normalized" {
+  body = `{"L3": {"amps": 3, "degrees": 480}, "L1": {"amps": 1, "degrees": 0}, "L2": {"amps": 2.004, "degrees": -120}}`
+  reading = Reading {
+    l1: Phase { amps: 1, angle: 0.0 },
+    l2: Phase { amps: 2, angle: 240.0 },
+    l3: Phase { amps: 3, angle: 120.0 },
+  }
+
+  expect ask_card(web.reply(200, body))
+    == Reply { answer: :reading(reading), is_worth_retrying: false, cap: :usual, pause: 0s }
+}
+
+test "a phase that isn't a whole measurement is missing, and the others are kept" {
+  l2 = each(
+    `null`,
+    `7`,
+    `{"amps": 7}`,
+    `{"degrees": 7}`,
+    `{"amps": null, "degrees": 0}`,
+    `{"amps": "7", "degrees": 0}`,
+    `{"amps": -1, "degrees": 0}`,
+    `{"amps": 1e30, "degrees": 0}`,
+    `{"amps": 7, "degrees": 1e999}`,
+  )
+  body = `{"L1": {"amps": 12.5, "degrees": -30}, "L2": ` + l2 + "\}"
+  expect ask_card(web.reply(200, body)).answer
+    == :reading(Reading { l1: Phase { amps: 12.5, angle: 330.0 }, l2: none, l3: none })
+}
+
+test "a passing failure is worth retrying, and leaves the limit unknown" {
+  reply = ask_card(each(web.reply(429), web.reply(503, one_phase), :timed_out, :lost(:no_response)))
+  expect reply.answer is :failed(_) and reply.is_worth_retrying and reply.cap == :unknown
+}
+
+test "a body that was cut off is worth retrying" {
+  reply = ask_card(web.reply(200, one_phase[..20]))
+  expect reply.answer == :failed("the card's answer isn't JSON") and reply.is_worth_retrying
+}
+
+test "a rack that the card doesn't know isn't retried" {
+  reply = ask_card(web.reply(404))
+  expect reply.answer == :failed("the card answered with status 404")
+    and not reply.is_worth_retrying
+}
+
+test "a busy card announces its limit" {
+  expect cap_after(each(200, 503), "2") == :announced(2)
+  expect cap_after(each(200, 429), "0") == :announced(0)
+  expect cap_after(429, "4") == :announced(1)
+  expect cap_after(200, each("", "few", "-1", "2.5")) == :unknown
+}
+
+test "a card may ask for a pause of up to five minutes" {
+  expect ask_card(web.reply(503, "", [("Retry-After", "300")])).pause == 5m
+  expect ask_card(web.reply(503, "", [("Retry-After", "300")])).cap == :unknown
+  expect ask_card(web.reply(503, "", [("Retry-After", "301")])).cap == :announced(0)
+}
