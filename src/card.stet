@@ -20,7 +20,9 @@ pub data Reply { answer: Answer, is_worth_retrying: Bool, cap: Cap, pause: Durat
 // the limiter wouldn't hear of that, so each request has a connection of its own.
 pub fn ask(site: web.Site, rack: Str) -> Reply {
   api = web.Client { site, timeout, network: web.Network { reuse: :never } }
-  sent = api.send("/racks/{rack}", web.Request {})
+
+  // With truncate_body, the card's limit and Retry-After are still seen if the body breaks off.
+  sent = api.send("/racks/{rack}", web.Request { truncate_body: true })
   :response(response) = sent else return Reply {
     answer: :failed(sent.describe()),
     is_worth_retrying: true,

@@ -1,0 +1,79 @@
+// Polls all of the cards at once, each under its own request limit.
+import semaphore
+import tasks
+import ./card { Answer }
+import ./inventory { Card, Rack }
+import ./limiter { Cap, Limiter, Turn }
+
+const max_attempts = 3
+
+// This keeps a large survey within the usual limits on open files.
+const max_connections = 128
+
+pub data Polled { rack: Rack, answer: Answer }
+
+type LimiterMap { by_address: Map<Text, Limiter> }
+
+fn LimiterMap.turn(self, address: Str, now: MonotonicTime) -> Turn {
+  card_limiter = @by_address.get(address) else panic("every card has a limiter")
+  card_limiter.turn(now)
+}
+
+fn LimiterMap.record(edit self, address: Str, now: MonotonicTime, cap: Cap, pause: Duration) {
+  edit card_limiter = @by_address.get(address) else panic("every card has a limiter")
+  card_limiter.record(now, cap, pause)
+}
+
+shared port Limiters = LimiterMap { turn, record }
+shared port Connections = semaphore.Semaphore
+
+// Returns an answer for every rack, in the inventory's order.
+pub fn poll(cards: [Card]) -> List<Polled> {
+  start = Clock.monotonic()
+  by_address = Map.of(cards, each_card => (each_card.address, Limiter.new(each_card.limit, start)))
+  with Limiters = LimiterMap { by_address },
+      Connections = semaphore.Semaphore.new(max_connections) {
+    tasks.map(cards, each_card => poll_card(each_card)).flat_map(racks => racks)
+  }
+}
+
+// A card's racks are read one at a time, since each response may lower the limit for the next.
+fn poll_card(source: Card) -> List<Polled> {
+  var polled = List<Polled>()
+  for rack in source.racks {
+    polled.push(Polled { rack, answer: read_rack(source, rack) })
+  }
+
+  polled
+}
+
+fn read_rack(source: Card, rack: Rack) -> Answer {
+  var attempts = 0
+  loop {
+    reply = ask_in_turn(source, rack) else return :failed("the card is accepting no requests")
+    attempts += 1
+    if not reply.is_worth_retrying or attempts == max_attempts { return reply.answer }
+  }
+}
+
+// Returns none if the card has closed.
+fn ask_in_turn(source: Card, rack: Rack) -> card.Reply? {
+  claim before card.ask(_, _) { last Limiters.turn(source.address, _) returned :now }
+  claim card.ask.calls.size <= 1
+  claim after card.ask(_, _) returned reply {
+    Limiters.record(source.address, _, reply.cap, reply.pause) called
+  }
+
+  loop {
+    match Limiters.turn(source.address, Clock.monotonic()) {
+      :now => break
+      :after(delay) => if tasks.sleep(delay) is not :woke { fail NoAnswer {} }
+      :closed => return none
+    }
+  }
+
+  // No other task asks this card, so the turn is still good after a wait for a connection.
+  reply = semaphore.with_permit(Connections, () => card.ask(source.site, rack.name))
+  Limiters.record(source.address, Clock.monotonic(), reply.cap, reply.pause)
+  reply
+}

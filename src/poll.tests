@@ -1,0 +1,206 @@
+// These tests poll scripted cards over a simulated network and clock. Each card counts the requests
+// that reach it, and the test fails at the first one that's over the limit then in force.
+import client
+import fake_net
+import settings
+import system
+import test_peers { Step, with_peers }
+import web
+import ./phasor { Phase }
+
+with fake_net, Http = client.new_pool(quiet: true)
+
+// ## The scripted cards
+
+type FakeLimit = Int where 1 <= it <= 6
+type FakeSeconds = Int where 1 <= it <= 3
+type FakeRackCount = Int where 1 <= it <= 8
+type Delay = Int where 0 <= it <= 1500
+
+// How a card treats one request.
+type Behavior =
+  | answer(delay_ms: Delay)
+  | leave_out_l2
+  | busy(FakeLimit)
+  | busy_and_drop
+  | refuse(retry_after: FakeSeconds)
+  | refuse_and_break_off(retry_after: FakeSeconds)
+  | hang
+
+// Once the script has run out, the card answers at once.
+data Script {
+  limit: FakeLimit,
+  seconds: FakeSeconds,
+  racks: FakeRackCount,
+  behaviors: List<Behavior> = [],
+}
+
+type FakeCard {
+  script: Script,
+  limit_in_force: Int,
+  paused_until_ms: Int = 0,
+  arrivals_ms: List<Int> = [],
+}
+
+// Rack N draws N amps on L1, so an answer shows which rack it was for.
+fn phases_json(rack: Str, has_l2: Bool = true) -> Text {
+  l2 = if has_l2 { `"L2": {"amps": 0, "degrees": -120}, ` } else { "" }
+  `{"L1": {"amps": ` + rack + `, "degrees": 0}, ` + l2 + `"L3": {"amps": 0, "degrees": 120}}`
+}
+
+fn expected(rack: Int, has_l2: Bool = true) -> Answer {
+  l2 = if has_l2 { Phase.measured(0.0, 240.0) } else { none }
+  :reading(card.Reading { l1: Phase.measured(F64(rack), 0.0), l2, l3: Phase.measured(0.0, 120.0) })
+}
+
+// The connection is left open, as a card that supports keep-alive would leave it.
+fn response(status: Int, headers: Str, body: Str, delay_ms: Int = 0) -> List<Step> {
+  [
+    test_peers.send(
+      delay_ms,
+      "HTTP/1.1 {status} X\r\n{headers}content-length: {body.size}\r\n\r\n{body}",
+    ),
+  ]
+}
+
+fn FakeCard.receive(edit self, at_ms: Int, rack: Str) -> List<Step> {
+  behavior = @script.behaviors.get(@arrivals_ms.size) else :answer(0)
+  @arrivals_ms.push(at_ms)
+  expect @arrivals_ms.count(earlier => at_ms - earlier < @script.seconds * 1000) <= @limit_in_force
+  expect at_ms >= @paused_until_ms
+
+  @limit_in_force = @script.limit
+  match behavior {
+    :answer(delay_ms) => response(200, "", phases_json(rack), delay_ms)
+    :leave_out_l2 => response(200, "", phases_json(rack, has_l2: false))
+    :busy(limit) => {
+      @limit_in_force = min(limit, @script.limit)
+      response(200, "x-ratelimit-limit: {@limit_in_force}\r\n", phases_json(rack))
+    }
+    :busy_and_drop => {
+      @limit_in_force = 1
+      [Step { action: :close }]
+    }
+    :refuse(seconds) => {
+      @paused_until_ms = at_ms + seconds * 1000
+      response(429, "retry-after: {seconds}\r\n", "")
+    }
+    :refuse_and_break_off(seconds) => {
+      @paused_until_ms = at_ms + seconds * 1000
+      head = "HTTP/1.1 503 X\r\nretry-after: {seconds}\r\ncontent-length: 99\r\n\r\n"
+      [test_peers.send(0, head), Step { action: :close }]
+    }
+    :hang => []
+  }
+}
+
+const first_port = 8000
+
+fn inventory_of(scripts: [Script]) -> List<Card> {
+  var cards = List<Card>(), rack_count = 0
+  for i, script in scripts {
+    racks = List.filled_by(script.racks, n => Rack { name: "{rack_count + n}", rating: 32 })
+    rack_count += script.racks
+    address = "pdu:{first_port + i}"
+    url = settings.parse_url(system.any_setting("http://{address}")) else panic("it's a URL")
+    cards.push(Card {
+      address,
+      site: web.site(url),
+      limit: limiter.Limit { requests: script.limit, window: 1s * script.seconds },
+      racks,
+    })
+  }
+
+  cards
+}
+
+data Run { answers: List<Answer>, arrivals_ms: List<List<Int>> }
+
+// Polls the cards `surveys` times in a row, and returns the answers of the last.
+fn run(scripts: [Script], surveys: Int = 1) -> Run {
+  cards = inventory_of(scripts)
+  var fakes = scripts.map(script => FakeCard { script, limit_in_force: script.limit })
+  outcome = with_peers(
+    1h,
+    List.filled_by(scripts.size, i => test_peers.Server { port: first_port + i }),
+    [],
+    (event, received) => {
+      request = test_peers.read_http_message(edit received) else return []
+      rack = request.words().get(1)?.strip_prefix("/racks/") else panic("it asks for a rack")
+      fakes[event.port - first_port].receive(event.at_ms, rack)
+    },
+    () => {
+      for _ in 1..surveys { _ = poll(cards) }
+      poll(cards)
+    },
+  )
+
+  polled = outcome.result else panic("the survey ends")
+  expect polled.map(entry => entry.rack) == cards.flat_map(source => source.racks)
+  Run {
+    answers: polled.map(entry => entry.answer),
+    arrivals_ms: fakes.map(fake => fake.arrivals_ms),
+  }
+}
+
+fn Run.arrival_seconds(self, card_index: Int) -> List<Int> {
+  @arrivals_ms[card_index].map(ms => ms / 1000)
+}
+
+// ## Tests
+
+test "cards are polled side by side, each as fast as its own limit allows" {
+  got = run([Script { limit: 3, seconds: 1, racks: 7 }, Script { limit: 1, seconds: 2, racks: 3 }])
+  expect got.answers == List.filled_by(10, rack => expected(rack))
+  expect got.arrival_seconds(0) == [1, 1, 1, 2, 2, 2, 3]
+  expect got.arrival_seconds(1) == [2, 4, 6]
+}
+
+test "a busy card is polled more slowly, until it recovers" {
+  got = run([Script { limit: 4, seconds: 1, racks: 6, behaviors: [:busy(1), :busy(1)] }])
+  expect got.answers == List.filled_by(6, rack => expected(rack))
+  expect got.arrival_seconds(0) == [1, 2, 3, 3, 3, 3]
+}
+
+test "a missing phase is passed on as missing" {
+  got = run([Script { limit: 4, seconds: 1, racks: 2, behaviors: [:leave_out_l2] }])
+  expect got.answers == [expected(0, has_l2: false), expected(1)]
+}
+
+test "a request that fails is sent again" {
+  failure = each(Behavior.busy_and_drop, :refuse(3), :refuse_and_break_off(3), :hang)
+  got = run([Script { limit: 4, seconds: 1, racks: 2, behaviors: [:answer(0), failure, failure] }])
+  expect got.answers == [expected(0), expected(1)] and got.arrivals_ms[0].size == 4
+}
+
+test "a rack is given up after three attempts, and the next is still read" {
+  behaviors = List.filled(3, Behavior.refuse(1))
+  got = run([Script { limit: 4, seconds: 1, racks: 2, behaviors }])
+  expect got.answers == [:failed("the card answered with status 429"), expected(1)]
+}
+
+test "a survey that follows another stays within the limit" {
+  expect run([Script { limit: 2, seconds: 3, racks: 2 }], surveys: 2).arrival_seconds(0)
+    == [3, 3, 6, 6]
+}
+
+test "more cards than connections are all read" {
+  scripts = List.filled_by(150, i => Script {
+    limit: 1 + i % 3,
+    seconds: 1 + i % 2,
+    racks: 2,
+    behaviors: [:answer(1500)],
+  })
+
+  expect run(scripts).answers == List.filled_by(300, rack => expected(rack))
+}
+
+test "whatever the cards do, none is asked too often, and no reading goes to the wrong rack" (
+  scripts: [Script; 3],
+) {
+  for rack, answer in run(scripts).answers {
+    expect answer is :failed(_)
+      or answer == expected(rack)
+      or answer == expected(rack, has_l2: false)
+  }
+}
