@@ -1,0 +1,77 @@
+// The table that the survey prints.
+import unicode
+import ./phasor { Amps, Degrees, Phase }
+import ./ranking { Finding, Status }
+
+type Tenths = Decimal(1)
+
+const heading: List<Text> = [
+  "RANK", "RACK", "STATUS", "LOAD", "RATING", "NEUTRAL", "L1", "L2", "L3",
+]
+
+const alignments: List<unicode.Align> = [
+  :right,
+  :left,
+  :left,
+  :right,
+  :right,
+  :right,
+  :right,
+  :right,
+  :right,
+]
+
+const legend = "Currents are amps@degrees. NEUTRAL is the phasor sum, and leaves out harmonics."
+
+table label(status: Status) -> Str {
+  :over       => "OVER"
+  :ok         => "ok"
+  :incomplete => "INCOMPLETE"
+}
+
+pub fn render(ranked: [Finding]) -> Text {
+  var rows: List<List<Text>> = [heading]
+  for index, finding in ranked { rows.push(row(index + 1, finding)) }
+  "{unicode.format_table(rows, alignments)}\n{summary(ranked)}\n{legend}\n"
+}
+
+fn row(rank: Int, finding: Finding) -> List<Text> {
+  var cells: List<Text> = [
+    if finding.status() is :incomplete { "-" } else { "{rank}" },
+    finding.rack.name,
+    label(finding.status()),
+    finding.load().map(load => "{Tenths.units(load)}%") else "-",
+    "{finding.rack.rating}",
+    finding.neutral.map(neutral => current(neutral.amps, neutral.angle)) else "-",
+  ]
+
+  match finding.answer {
+    :reading(reading) => for phase in [reading.l1, reading.l2, reading.l3] {
+      cells.push(phase_cell(phase))
+    }
+    :failed(reason) => cells.append(["-", "-", "-", reason])
+  }
+
+  cells
+}
+
+fn phase_cell(phase: Phase?) -> Text {
+  phase.map(measured => current(measured.amps, measured.angle)) else "missing"
+}
+
+fn current(amps: Amps, angle: Degrees) -> Text { "{amps}@{shown_angle(angle)}" }
+
+// An angle just short of a full turn would round up to 360.0, so it wraps to 0.0.
+fn shown_angle(angle: Degrees) -> Tenths {
+  claim 0 <= result < 360
+
+  tenths = (angle * 10.0).round().to_int(0, 3600) else panic("an angle is less than a full turn")
+  Tenths.units(tenths % 3600)
+}
+
+fn summary(findings: [Finding]) -> Text {
+  over = findings.count(finding => finding.status() is :over)
+  ok = findings.count(finding => finding.status() is :ok)
+  incomplete = findings.count(finding => finding.status() is :incomplete)
+  "{findings.size.with_noun("rack", "racks")}: {over} over, {ok} ok, {incomplete} incomplete."
+}

@@ -1,0 +1,44 @@
+import ./card { Answer, Reading }
+import ./inventory { Rack }
+import ./poll { Polled }
+
+fn finding_for(name: Str, answer: Answer) -> Finding {
+  ranking.assess(Polled { rack: Rack { name, rating: 20 }, answer })
+}
+
+fn amps_on(l1: F64, l2: F64, l3: F64) -> Reading {
+  Reading {
+    l1: Phase.measured(l1, 0.0),
+    l2: Phase.measured(l2, -120.0),
+    l3: Phase.measured(l3, 120.0),
+  }
+}
+
+test "the table marks racks that are over, and says what an incomplete one lacks" {
+  findings = [
+    finding_for("A1", :reading(amps_on(5.0, 30.0, 5.0))),
+    finding_for("A2", :reading(amps_on(10.0, 10.0, 10.0))),
+    finding_for("B1", :reading(Reading { ..amps_on(40.0, 1.0, 1.0), l2: none })),
+    finding_for("B2", :failed("it timed out")),
+  ]
+  expect render(findings) == """
+    RANK  RACK  STATUS        LOAD  RATING      NEUTRAL         L1           L2           L3
+       1  A1    OVER        125.0%   20.00  25.00@240.0   5.00@0.0  30.00@240.0   5.00@120.0
+       2  A2    ok            0.0%   20.00     0.00@0.0  10.00@0.0  10.00@240.0  10.00@120.0
+       -  B1    INCOMPLETE       -   20.00            -  40.00@0.0      missing   1.00@120.0
+       -  B2    INCOMPLETE       -   20.00            -          -            -            -  it timed out
+
+    4 racks: 1 over, 1 ok, 2 incomplete.
+    Currents are amps@degrees. NEUTRAL is the phasor sum, and leaves out harmonics.
+
+    """
+}
+
+test "an angle is never shown as a full turn" {
+  expect current(1, 359.94) == "1.00@359.9"
+  expect current(1, 359.96) == "1.00@0.0"
+}
+
+test "a rack's name can't add a line to the table" {
+  expect render([finding_for("A1\n   1  A2  ok", :failed("no"))]).lines().size == 5
+}
