@@ -1,0 +1,100 @@
+// These tests run the real main against two fake cards, on a simulated machine.
+import server/scenarios { FakeResponse, PeerRequest, Peers, peer_address, run_command, set_peer }
+
+with scenarios
+
+// Each card has the racks below. The request limits are tested in poll.tests.
+shared type Cards { requests: Int = 0 }
+
+table phases_of(rack: Str) -> Str? {
+  "balanced" => `{"L1":{"amps":9,"degrees":0},"L2":{"amps":9,"degrees":-120},"L3":{"amps":9,"degrees":120}}`
+  "lopsided" => `{"L1":{"amps":30,"degrees":0},"L2":{"amps":5,"degrees":240},"L3":{"amps":5,"degrees":480}}`
+  "no-l3"    => `{"L1":{"amps":30,"degrees":0},"L2":{"amps":5,"degrees":240}}`
+  else       => none
+}
+
+Cards is Peers {
+  fn respond(edit self, request: PeerRequest) -> FakeResponse {
+    @requests += 1
+    ["GET", "racks", rack] = request.route else return FakeResponse { status: 400 }
+    FakeResponse { body: phases_of(rack) else return FakeResponse { status: 404 } }
+  }
+}
+
+with Peers = Cards {}
+
+fn card_json(name: Str, racks: [Str]) -> Text {
+  listed = racks.map(rack => `{"name":"` + rack + `","neutral_rating_amps":20}`).join(",")
+  `{"url":"`
+    + peer_address(name)
+    + `","request_limit":2,"window_seconds":1,"racks":[`
+    + listed
+    + "]\}"
+}
+
+fn with_inventory(cards: [Text], story: fn()) {
+  listing = `{"cards":[` + cards.join(",") + "]\}"
+  scenarios.run(main, autostart: false, files: [("racks.json", listing)], story)
+}
+
+test "it prints every rack, worst first, and exits with 1 if one is over" {
+  cards = [card_json("east", ["no-l3", "balanced", "unknown"]), card_json("west", ["lopsided"])]
+  with_inventory(cards, () => {
+    run = run_command("racks.json")
+    expect run.stdout == """
+      RANK  RACK      STATUS        LOAD  RATING    NEUTRAL         L1          L2          L3
+         1  lopsided  OVER        125.0%   20.00  25.00@0.0  30.00@0.0  5.00@240.0  5.00@120.0
+         2  balanced  ok            0.0%   20.00   0.00@0.0   9.00@0.0  9.00@240.0  9.00@120.0
+         -  no-l3     INCOMPLETE       -   20.00          -  30.00@0.0  5.00@240.0     missing
+         -  unknown   INCOMPLETE       -   20.00          -          -           -           -  the card answered with status 404
+
+      4 racks: 1 over, 1 ok, 2 incomplete.
+      Currents are amps@degrees. NEUTRAL is the phasor sum, and leaves out harmonics.
+
+      """
+    expect run.exit_code == 1 and run.stderr == ""
+  })
+}
+
+test "it exits with 0 if every rack is ok" {
+  with_inventory([card_json("east", ["balanced"])], () => {
+    expect run_command("racks.json").exit_code == 0
+  })
+}
+
+test "a card that's down makes only its own racks incomplete, and the exit code 3" {
+  with_inventory([card_json("east", ["balanced"]), card_json("west", ["lopsided"])], () => {
+    set_peer("west", each(:status(500), :drop))
+    run = run_command("racks.json")
+    expect run.stdout.contains("2 racks: 0 over, 1 ok, 1 incomplete.")
+    expect run.exit_code == 3 and run.stderr == ""
+  })
+}
+
+test "whatever fails, an overloaded rack is never passed" {
+  with_inventory([card_json("east", ["lopsided"])], () => {
+    run = simulate(() => run_command("racks.json"))
+    expect run.exit_code != 0 and not run.stdout.contains("1 ok")
+  })
+}
+
+test "a bad inventory is refused before any card is asked" {
+  east = card_json("east", ["balanced"])
+  (cards, message): (Text, Text) = each(
+    ("", "the inventory has no racks"),
+    (east + "," + card_json("east", ["lopsided"]), "is listed twice"),
+    (east.replace(`"request_limit":2`, `"request_limit":0`), ":1: request_limit must be"),
+    (east.replace(`"window_seconds":1`, `"window_seconds":0`), ":1: window_seconds"),
+    (east.replace(`,"neutral_rating_amps":20`, ""), "neutral_rating_amps"),
+    (east.replace("neutral_rating_amps", "rating"), "isn't allowed here"),
+  )
+  with_inventory([cards], () => {
+    run = run_command("racks.json")
+    expect run.stderr.contains(message)
+    expect run.exit_code == 2 and run.stdout == "" and Peers.requests == 0
+  })
+}
+
+test "the inventory has to be named, and to exist" {
+  with_inventory([], () => { expect run_command(each("", "other.json")).exit_code == 2 })
+}
