@@ -10,7 +10,8 @@
    defines both. A rack's strips have one card, and a card may serve several racks.
 3. **How does a busy card make its lower limit known?** We take it that a card announces the limit
    in a response before it enforces it, and always accepts one request in a window unless it has
-   announced 0. No client could obey a limit that it hasn't been told.
+   announced 0. No client could obey a limit that it hasn't been told. We also take it that a
+   request which timed out doesn't reach the card afterward.
 
 ## Rules that must always hold
 1. No card receives more requests in a window than its own limit, which is lower while it's busy.
@@ -19,3 +20,22 @@
 4. A rack that lacks any phase reading is reported as incomplete, and never given a neutral value.
 5. A rack is marked as over exactly when its neutral current exceeds its rating.
 6. Every rack of the inventory is in the report once, with the most heavily loaded first.
+
+## Other rules
+- Currents are rounded to 0.01 A, both as they're read and before a neutral is compared with its
+  rating. A neutral that equals its rating is `ok`, and a neutral of 0 A has the angle 0°.
+- LOAD is rounded up to 0.1%. Racks with the same LOAD keep the inventory's order.
+- A phase counts as missing unless it has a finite angle and a magnitude from 0 to 1,000,000 A. The
+  card isn't asked again for it.
+- A rack gets up to three attempts of 5 s each. It's tried again after no response, a 408, 429 or
+  5xx, or a body that isn't JSON. If none gives a reading, its row is incomplete and says why.
+- A card has one request under way at a time, and the survey has at most 128. Each window is taken
+  to be 2% longer than the inventory says, in case a card's clock runs slow.
+- An announced limit never raises the inventory's. A 200 that announces none restores it.
+- A card gets one request per window after a 429, no response, an unreadable limit, or any other
+  status but 200 that announces no limit. That lasts until its next response says otherwise.
+- A card that announces a limit of 0, or a Retry-After of over five minutes, isn't asked again, and
+  its unread racks are incomplete.
+- An inventory is refused if it has no racks, an unknown key, two racks of one name, or two cards
+  with the same host and port. A window is at most 24 hours. A rating is above 0 A and at most
+  1,000,000 A, in hundredths. A rack's name can't be blank, `.` or `..`, or have a slash.

@@ -92,6 +92,7 @@ pub fn Limiter.record(edit self, now: MonotonicTime, cap: Cap, pause: Duration) 
     :unknown => 1  // The card may have turned busy, so assume its lowest limit.
   }
 
+  // The window has counted this request too, so it still covers everything in `counted`.
   proof rate_limit.take_keeps_well_formed(before, @recent, @limit.padded(), now, 1)
   prove every t: Int {
     @recent.has_counted_take(before, @limit.padded(), micros_of(now), 1, t)
