@@ -11,7 +11,9 @@
 3. **How does a busy card make its lower limit known?** We take it that a card announces the limit
    in a response before it enforces it, and always accepts one request in a window unless it has
    announced 0. No client could obey a limit that it hasn't been told. We also take it that a
-   request which timed out doesn't reach the card afterward.
+   request which timed out doesn't reach the card afterward, and that a limit of 0 or a Retry-After
+   isn't given only in headers that break off, or on a redirect whose body does. The survey can't
+   read those, and counts them as no response.
 
 ## Rules that must always hold
 1. No card receives more requests in a window than its own limit, which is lower while it's busy.
@@ -28,7 +30,8 @@
 - A phase counts as missing unless it has a finite angle and a magnitude from 0 to 1,000,000 A. The
   card isn't asked again for it.
 - A rack gets up to three attempts of 5 s each. It's tried again after no response, a 408, 429 or
-  5xx, or a body that isn't JSON. If none gives a reading, its row is incomplete and says why.
+  5xx, or a 200 whose body breaks off or isn't JSON. If none gives a reading, its row is incomplete
+  and says why.
 - A card has one request under way at a time, and the survey has at most 128. Each window is taken
   to be 2% longer than the inventory says, in case a card's clock runs slow.
 - An announced limit never raises the inventory's. A 200 that announces none restores it.

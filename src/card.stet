@@ -21,16 +21,31 @@ pub data Reply { answer: Answer, is_worth_retrying: Bool, cap: Cap, pause: Durat
 pub fn ask(site: web.Site, rack: Str) -> Reply {
   api = web.Client { site, timeout, network: web.Network { reuse: :never } }
 
-  // With truncate_body, the card's limit and Retry-After are still seen if the body breaks off.
-  sent = api.send("/racks/{rack}", web.Request { truncate_body: true })
-  :response(response) = sent else return Reply {
-    answer: :failed(sent.describe()),
-    is_worth_retrying: true,
-    cap: :unknown,
-    pause: 0s,
+  // The card's limit and Retry-After have to be seen even if the body breaks off. `open` gives the
+  // headers of a 2xx before its body, and truncate_body keeps those of a 4xx or 5xx.
+  var call = api.open("/racks/{rack}", web.Request { truncate_body: true }, timeout) catch sent {
+    :response(response) = sent else return Reply {
+      answer: :failed(sent.describe()),
+      is_worth_retrying: true,
+      cap: :unknown,
+      pause: 0s,
+    }
+
+    return interpret(response, Clock.now())
   }
 
-  interpret(response, Clock.now())
+  body = read_body(edit call) catch _ {
+    reply = interpret(call.response, Clock.now())
+    return Reply { ..reply, answer: :failed("the card's answer broke off") }
+  }
+
+  interpret(web.Response { ..call.response, body }, Clock.now())
+}
+
+fn read_body(edit call: web.Call) -> List<u8> {
+  var body = List<u8>(), piece = List<u8>()
+  while call.next(edit piece) { body.extend(piece) }
+  body
 }
 
 fn interpret(response: web.Response, now: Moment) -> Reply {

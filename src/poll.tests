@@ -17,6 +17,26 @@ type FakeSeconds = Int where 1 <= it <= 3
 type FakeRackCount = Int where 1 <= it <= 8
 type Delay = Int where 0 <= it <= 1500
 
+type AnnouncedLimit = Int where 0 <= it <= 6
+
+table FakeStatus | code: Int {
+  ok             | 200
+  not_found      | 404
+  timed_out      | 408
+  too_many       | 429
+  unavailable    | 503
+}
+
+type FakeBody = whole | not_json | broken_off | stalled
+
+// A response in which any status can come with any headers and any body.
+data Mixture {
+  status: FakeStatus = :ok,
+  limit: AnnouncedLimit? = none,
+  retry_after: FakeSeconds? = none,
+  body: FakeBody = :whole,
+}
+
 // How a card treats one request.
 type Behavior =
   | answer(delay_ms: Delay)
@@ -26,6 +46,7 @@ type Behavior =
   | refuse(retry_after: FakeSeconds)
   | refuse_and_break_off(retry_after: FakeSeconds)
   | hang
+  | respond(Mixture)
 
 // Once the script has run out, the card answers at once.
 data Script {
@@ -91,6 +112,30 @@ fn FakeCard.receive(edit self, at_ms: Int, rack: Str) -> List<Step> {
       [test_peers.send(0, head), Step { action: :close }]
     }
     :hang => []
+    :respond(mixture) => {
+      @limit_in_force = mixture.next_limit(@script.limit)
+      @paused_until_ms = at_ms + (mixture.retry_after else 0) * 1000
+      mixture.steps(rack)
+    }
+  }
+}
+
+// The lowest limit that NOTES.md lets a card enforce after this response.
+fn Mixture.next_limit(self, usual: Int) -> Int {
+  is_doubtful = @status is :too_many or (@status is not :ok and @limit is none)
+  min(@limit else usual, if is_doubtful { 1 } else { usual })
+}
+
+fn Mixture.steps(self, rack: Str) -> List<Step> {
+  var headers = ""
+  if @limit is some(limit) { headers.add("x-ratelimit-limit: {limit}\r\n") }
+  if @retry_after is some(seconds) { headers.add("retry-after: {seconds}\r\n") }
+  start = "HTTP/1.1 {@status.code} X\r\n{headers}content-length: 999\r\n\r\n{phases_json(rack)}"
+  match @body {
+    :whole => response(@status.code, headers, phases_json(rack))
+    :not_json => response(@status.code, headers, "<h1>Busy</h1>")
+    :broken_off => [test_peers.send(0, start), Step { action: :close }]
+    :stalled => [test_peers.send(0, start)]
   }
 }
 
@@ -177,6 +222,24 @@ test "a rack is given up after three attempts, and the next is still read" {
   behaviors = List.filled(3, Behavior.refuse(1))
   got = run([Script { limit: 4, seconds: 1, racks: 2, behaviors }])
   expect got.answers == [:failed("the card answered with status 429"), expected(1)]
+}
+
+test "a limit of 0 is obeyed, whatever the status and the body that it comes with" {
+  closing = Mixture { status: each(FakeStatus.all), limit: 0, body: each(FakeBody.all) }
+  got = run([Script { limit: 4, seconds: 1, racks: 3, behaviors: [:respond(closing)] }])
+  expect got.arrival_seconds(0) == [1]
+}
+
+test "a Retry-After is obeyed on a 200 whose body breaks off" {
+  pausing = Mixture { retry_after: 3, body: :broken_off }
+  got = run([Script { limit: 4, seconds: 1, racks: 1, behaviors: [:respond(pausing)] }])
+  expect got.answers == [expected(0)] and got.arrival_seconds(0) == [1, 4]
+}
+
+test "a body that never ends is no reading, even if what came of it is JSON" {
+  behaviors = List.filled(3, Behavior.respond(Mixture { body: each(:broken_off, :stalled) }))
+  got = run([Script { limit: 4, seconds: 1, racks: 1, behaviors }])
+  expect got.answers == [:failed("the card's answer broke off")] and got.arrivals_ms[0].size == 3
 }
 
 test "a survey that follows another stays within the limit" {
