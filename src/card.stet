@@ -19,6 +19,17 @@ pub data Reply { answer: Answer, is_worth_retrying: Bool, cap: Cap, pause: Durat
 // Sends one request at most. The client would resend by itself if a pooled connection dropped, and
 // the limiter wouldn't hear of that, so each request has a connection of its own.
 pub fn ask(site: web.Site, rack: Str) -> Reply {
+  claim web.Http.send.calls.size <= 1
+
+  // Whatever becomes of the body, the headers decide the limit, the pause and the retry.
+  claim every interpret(_, _) returned reply {
+    result.cap == reply.cap
+      and result.pause == reply.pause
+      and result.is_worth_retrying == reply.is_worth_retrying
+  }
+
+  claim interpret returned _ or (result.cap is :unknown and result.is_worth_retrying)
+
   api = web.Client { site, timeout, network: web.Network { reuse: :never } }
 
   // The card's limit and Retry-After have to be seen even if the body breaks off. `open` gives the
@@ -48,7 +59,31 @@ fn read_body(edit call: web.Call) -> List<u8> {
   body
 }
 
+spec fn announced_limit(response: web.Response) -> Size? {
+  Size.of(try (try response.header("x-ratelimit-limit")).to_int())
+}
+
 fn interpret(response: web.Response, now: Moment) -> Reply {
+  // The survey never believes in a higher limit than the card announced, whatever the body is.
+  claim if announced_limit(response) is some(limit) {
+    result.cap is :announced(requests) and requests <= limit
+  }
+
+  // Only a 200 that announces nothing shows that the card isn't busy.
+  claim if result.cap is :usual {
+    response.status == 200 and response.header("x-ratelimit-limit") is none
+  }
+
+  claim if response.status == 429 { result.cap is :unknown | :announced(0 | 1) }
+  claim if response.retry_after(now) is some(wait) { result.pause >= wait }
+  claim result.pause <= 5m or result.cap is :announced(0)
+
+  claim if result.answer is :reading(_) { response.status == 200 and not result.is_worth_retrying }
+  claim if result.answer is :failed(_) {
+    result.is_worth_retrying
+      == (response.status is 200 | 408 | 429 or 500 <= response.status <= 599)
+  }
+
   answer = answer_in(response)
   is_worth_retrying = answer is :failed(_) and response.status is 200 | 408 | 429 | 500..=599
   pause = response.retry_after(now) else 0s

@@ -1,3 +1,5 @@
+import time
+
 const one_phase = `{"L1": {"amps": 12.5, "degrees": -30}}`
 
 // Asks a card that gives this result.
@@ -57,6 +59,18 @@ test "a rack that the card doesn't know isn't retried" {
     and not reply.is_worth_retrying
 }
 
+test "only a 408, a 429 and a 5xx are retried, of the statuses that give no reading" {
+  status = u16(each(201..600))
+  reply = ask_card(web.reply(status, one_phase))
+  expect reply.answer == :failed("the card answered with status {status}") and reply.cap == :unknown
+  expect reply.is_worth_retrying == (status == 408 or status == 429 or status >= 500)
+}
+
+test "a limit counts even if it comes with a body that isn't JSON" {
+  reply = ask_card(web.reply(200, each("", "<h1>Busy</h1>"), [("X-RateLimit-Limit", "2")]))
+  expect reply.answer == :failed("the card's answer isn't JSON") and reply.cap == :announced(2)
+}
+
 test "a busy card announces its limit" {
   expect cap_after(each(200, 503), "2") == :announced(2)
   expect cap_after(each(200, 429), "0") == :announced(0)
@@ -68,4 +82,9 @@ test "a card may ask for a pause of up to five minutes" {
   expect ask_card(web.reply(503, "", [("Retry-After", "300")])).pause == 5m
   expect ask_card(web.reply(503, "", [("Retry-After", "300")])).cap == :unknown
   expect ask_card(web.reply(503, "", [("Retry-After", "301")])).cap == :announced(0)
+}
+
+test "a pause may be given as a date" {
+  reply = ask_card(web.reply(429, "", [("Retry-After", time.format_http(Clock.now() + 60s))]))
+  expect 59s <= reply.pause <= 60s
 }
