@@ -42,3 +42,5 @@
 - An inventory is refused if it has no racks, an unknown key, two racks of one name, or two cards
   with the same host and port. A window is at most 24 hours. A rating is above 0 A and at most
   1,000,000 A, in hundredths. A rack's name can't be blank, `.` or `..`, or have a slash.
+- A rack whose name a server might decode as another path, such as `%2e`, `..;1` or one with a NUL,
+  isn't asked for. Its row is incomplete and says why.

@@ -1,4 +1,5 @@
 import time
+import ./inventory { RackName }
 
 const one_phase = `{"L1": {"amps": 12.5, "degrees": -30}}`
 
@@ -87,4 +88,32 @@ test "a card may ask for a pause of up to five minutes" {
 test "a pause may be given as a date" {
   reply = ask_card(web.reply(429, "", [("Retry-After", time.format_http(Clock.now() + 60s))]))
   expect 59s <= reply.pause <= 60s
+}
+
+// Returns the name that a card decodes from its request, or none if it's sent no request.
+fn name_as_received(rack: Str) -> Text? {
+  var http = web.FakeHttp {}
+  reply = with Http = edit http { ask(web.site("http://pdu"), rack) }
+  expect reply.answer is :failed(_)
+
+  request = try http.sent.first()
+  segment = request.url.strip_prefix("http://pdu/racks/") else panic("it asks for a rack")
+  expect segment.find_in(ascii_set("/?#")) is none
+  segment.percent_decode() else panic("the name is properly escaped")
+}
+
+test "a card is never asked for another name than the rack's" (rack: RackName) {
+  match name_as_received(rack) {
+    some(name) => expect name == rack
+    none => expect web.path_safe(rack) != rack
+  }
+}
+
+test "marks that mean something in a URL are escaped" {
+  name = each("A#1", "A?1", "50%", "%41", `A\1`, "é")
+  expect name_as_received(name) == name
+}
+
+test "a name that a server might decode as another path isn't sent" {
+  expect name_as_received(each("\x00", "%00", "%C0", "%2e", "..;1", `..\1`)) is none
 }
