@@ -1,9 +1,10 @@
-// These tests run the real main against two fake cards, on a simulated machine.
+// These tests run the real main against fake cards, on a simulated machine.
 import server/scenarios { FakeResponse, PeerRequest, Peers, peer_address, run_command, set_peer }
 
 with scenarios
 
-// Each card has the racks below. The request limits are tested in poll.tests.
+// Each card has the racks below, but the one named "closed" announces a limit of 0. The request
+// limits are tested in poll.tests.
 shared type Cards { requests: Int = 0 }
 
 table phases_of(rack: Str) -> Str? {
@@ -16,6 +17,10 @@ table phases_of(rack: Str) -> Str? {
 Cards is Peers {
   fn respond(edit self, request: PeerRequest) -> FakeResponse {
     @requests += 1
+    if request.peer == "closed" {
+      return FakeResponse { status: 503, headers: [("X-RateLimit-Limit", "0")] }
+    }
+
     ["GET", "racks", rack] = request.route else return FakeResponse { status: 400 }
     FakeResponse { body: phases_of(rack) else return FakeResponse { status: 404 } }
   }
@@ -68,6 +73,16 @@ test "a card that's down makes only its own racks incomplete, and the exit code 
     run = run_command("racks.json")
     expect run.stdout.contains("2 racks: 0 over, 1 ok, 1 incomplete.")
     expect run.exit_code == 3 and run.stderr == ""
+  })
+}
+
+test "a card that announces a limit of 0 costs no rack its row" {
+  cards = [card_json("closed", ["balanced", "no-l3"]), card_json("west", ["lopsided"])]
+  with_inventory(cards, () => {
+    run = run_command("racks.json")
+    expect run.stdout.count("the card is accepting no requests") == 2
+    expect run.stdout.contains("3 racks: 1 over, 0 ok, 2 incomplete.")
+    expect run.exit_code == 1 and run.stderr == "" and Peers.requests == 2
   })
 }
 

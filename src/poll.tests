@@ -192,6 +192,43 @@ fn Run.arrival_seconds(self, card_index: Int) -> List<Int> {
   @arrivals_ms[card_index].map(ms => ms / 1000)
 }
 
+// ## A plain model of the rules in NOTES.md for trying again and giving up
+
+type Attempt = read(has_l2: Bool) | retry | give_up
+
+fn Behavior.attempt(self) -> Attempt {
+  match self {
+    :answer(_) | :busy(_) => :read(true)
+    :leave_out_l2 => :read(false)
+    :busy_and_drop | :refuse(_) | :refuse_and_break_off(_) | :hang => :retry
+    :respond(Mixture { status: :ok, body: :whole, .. }) => :read(true)
+    :respond(Mixture { status: :not_found, .. }) => :give_up
+    :respond(_) => :retry
+  }
+}
+
+// A rack that goes unread has none.
+data Modeled { readings: List<Answer?>, requests: Int }
+
+fn modeled(script: Script, first_rack: Int) -> Modeled {
+  var readings = List<Answer?>(), requests = 0, is_closed = false
+  for rack in first_rack..first_rack + script.racks {
+    var reading: Answer? = none
+    for _ in 0..3 {
+      if is_closed { break }
+      behavior = script.behaviors.get(requests) else :answer(0)
+      requests += 1
+      is_closed = behavior is :respond(mixture) and mixture.limit == 0
+      if behavior.attempt() is :read(has_l2) { reading = expected(rack, has_l2) }
+      if behavior.attempt() is not :retry { break }
+    }
+
+    readings.push(reading)
+  }
+
+  Modeled { readings, requests }
+}
+
 // ## Tests
 
 test "cards are polled side by side, each as fast as its own limit allows" {
@@ -213,7 +250,13 @@ test "a missing phase is passed on as missing" {
 }
 
 test "a request that fails is sent again" {
-  failure = each(Behavior.busy_and_drop, :refuse(3), :refuse_and_break_off(3), :hang)
+  failure = each(
+    Behavior.busy_and_drop,
+    :refuse(3),
+    :refuse_and_break_off(3),
+    :hang,
+    :respond(Mixture { status: :timed_out }),
+  )
   got = run([Script { limit: 4, seconds: 1, racks: 2, behaviors: [:answer(0), failure, failure] }])
   expect got.answers == [expected(0), expected(1)] and got.arrivals_ms[0].size == 4
 }
@@ -228,6 +271,23 @@ test "a limit of 0 is obeyed, whatever the status and the body that it comes wit
   closing = Mixture { status: each(FakeStatus.all), limit: 0, body: each(FakeBody.all) }
   got = run([Script { limit: 4, seconds: 1, racks: 3, behaviors: [:respond(closing)] }])
   expect got.arrival_seconds(0) == [1]
+}
+
+test "a card that closes loses only its own unread racks" {
+  closing = Behavior.respond(Mixture { limit: 0 })
+  got = run([
+    Script { limit: 4, seconds: 1, racks: 4, behaviors: [:answer(0), closing] },
+    Script { limit: 1, seconds: 1, racks: 2 },
+  ])
+
+  closed = Answer.failed("the card is accepting no requests")
+  expect got.answers == [expected(0), expected(1), closed, closed, expected(4), expected(5)]
+}
+
+test "a lower limit is obeyed when it comes with a body that's no use" {
+  busy = Behavior.respond(Mixture { limit: 1, body: each(:not_json, :broken_off) })
+  got = run([Script { limit: 4, seconds: 1, racks: 1, behaviors: [busy, busy] }])
+  expect got.answers == [expected(0)] and got.arrival_seconds(0) == [1, 2, 3]
 }
 
 test "a Retry-After is obeyed on a 200 whose body breaks off" {
@@ -258,12 +318,17 @@ test "more cards than connections are all read" {
   expect run(scripts).answers == List.filled_by(300, rack => expected(rack))
 }
 
-test "whatever the cards do, none is asked too often, and no reading goes to the wrong rack" (
+test "whatever the cards do, none is asked too often, and each rack gets its own answer" (
   scripts: [Script; 3],
 ) {
-  for rack, answer in run(scripts).answers {
-    expect answer is :failed(_)
-      or answer == expected(rack)
-      or answer == expected(rack, has_l2: false)
+  got = run(scripts)
+  var readings = List<Answer?>()
+  for i, script in scripts {
+    model = modeled(script, first_rack: readings.size)
+    expect got.arrivals_ms[i].size == model.requests
+    readings.extend(model.readings)
   }
+
+  expect got.answers.map(answer => if answer is :failed(_) { none } else { some(answer) })
+    == readings
 }
