@@ -27,7 +27,7 @@ table FakeStatus | code: Int {
   unavailable    | 503
 }
 
-type FakeBody = whole | not_json | broken_off | stalled
+type FakeBody = whole | not_json | broken_off | stalled | trickling
 
 // A response in which any status can come with any headers and any body.
 data Mixture {
@@ -60,6 +60,7 @@ type FakeCard {
   script: Script,
   limit_in_force: Int,
   paused_until_ms: Int = 0,
+  answering_until_ms: Int = 0,
   arrivals_ms: List<Int> = [],
 }
 
@@ -89,10 +90,14 @@ fn FakeCard.receive(edit self, at_ms: Int, rack: Str) -> List<Step> {
   @arrivals_ms.push(at_ms)
   expect @arrivals_ms.count(earlier => at_ms - earlier < @script.seconds * 1000) <= @limit_in_force
   expect at_ms >= @paused_until_ms
+  expect at_ms >= @answering_until_ms  // A card has one request under way at a time.
 
   @limit_in_force = @script.limit
   match behavior {
-    :answer(delay_ms) => response(200, "", phases_json(rack), delay_ms)
+    :answer(delay_ms) => {
+      @answering_until_ms = at_ms + delay_ms
+      response(200, "", phases_json(rack), delay_ms)
+    }
     :leave_out_l2 => response(200, "", phases_json(rack, has_l2: false))
     :busy(limit) => {
       @limit_in_force = min(limit, @script.limit)
@@ -136,6 +141,7 @@ fn Mixture.steps(self, rack: Str) -> List<Step> {
     :not_json => response(@status.code, headers, "<h1>Busy</h1>")
     :broken_off => [test_peers.send(0, start), Step { action: :close }]
     :stalled => [test_peers.send(0, start)]
+    :trickling => [test_peers.send(0, start)] + List.filled(20, test_peers.send(900, " "))
   }
 }
 
@@ -302,20 +308,38 @@ test "a body that never ends is no reading, even if what came of it is JSON" {
   expect got.answers == [:failed("the card's answer broke off")] and got.arrivals_ms[0].size == 3
 }
 
+test "an attempt is given 5 s in all, however the card drags it out" {
+  slow = each(
+    Behavior.hang,
+    :respond(Mixture { limit: 1, body: :stalled }),
+    :respond(Mixture { limit: 1, body: :trickling }),
+    :respond(Mixture { status: :unavailable, body: :trickling }),
+  )
+
+  // The attempt is followed by a wait of one window.
+  got = run([Script { limit: 4, seconds: 1, racks: 1, behaviors: [slow] }])
+  expect got.answers == [expected(0)] and got.arrival_seconds(0) == [1, 7]
+}
+
 test "a survey that follows another stays within the limit" {
   expect run([Script { limit: 2, seconds: 3, racks: 2 }], surveys: 2).arrival_seconds(0)
     == [3, 3, 6, 6]
 }
 
-test "more cards than connections are all read" {
+test "more cards than connections are all read, 128 at a time" {
   scripts = List.filled_by(150, i => Script {
     limit: 1 + i % 3,
     seconds: 1 + i % 2,
     racks: 2,
-    behaviors: [:answer(1500)],
+    behaviors: [:answer(1500), :answer(1500)],
   })
 
-  expect run(scripts).answers == List.filled_by(300, rack => expected(rack))
+  got = run(scripts)
+  expect got.answers == List.filled_by(300, rack => expected(rack))
+
+  // Each request is under way for 1.5 s.
+  arrivals = got.arrivals_ms.flat_map(times => times)
+  expect arrivals.map(now => arrivals.count(at => at <= now < at + 1500)).max() == 128
 }
 
 test "whatever the cards do, none is asked too often, and each rack gets its own answer" (
