@@ -29,27 +29,45 @@ shared port Connections = semaphore.Semaphore
 
 // Returns an answer for every rack, in the inventory's order.
 pub fn poll(cards: [Card]) -> List<Polled> {
+  claim if succeeds {
+    result.map(entry => entry.rack) == cards.flat_map(source => source.racks)
+  }
+
+  // The racks come from the inventory and not from the tasks, so that no task can lose one.
+  racks = cards.flat_map(source => source.racks)
+  answers = poll_cards(cards)
+  List.filled_by(racks.size, i => Polled { rack: racks[i], answer: answers[i] })
+}
+
+fn poll_cards(cards: [Card]) -> List<Answer> {
   start = Clock.monotonic()
   by_address = Map.of(cards, each_card => (each_card.address, Limiter.new(each_card.limit, start)))
   with Limiters = LimiterMap { by_address },
       Connections = semaphore.Semaphore.new(max_connections) {
-    tasks.map(cards, each_card => poll_card(each_card)).flat_map(racks => racks)
+    tasks.map(cards, each_card => poll_card(each_card)).flat_map(answers => answers)
   }
 }
 
 // A card's racks are read one at a time, since each response may lower the limit for the next.
-fn poll_card(source: Card) -> List<Polled> {
-  var polled = List<Polled>()
-  for rack in source.racks {
-    polled.push(Polled { rack, answer: read_rack(source, rack) })
-  }
+fn poll_card(source: Card) -> List<Answer> {
+  claim if succeeds { result.size == source.racks.size }
 
-  polled
+  source.racks.map(rack => read_rack(source, rack))
 }
 
 fn read_rack(source: Card, rack: Rack) -> Answer {
+  claim card.ask.calls.size <= 3
+
+  // A reading is one that this rack's own card gave, when it was asked for this rack.
+  claim before card.ask(site, name) { site == source.site and name == rack.name }
+  claim if succeeds and result is :reading(_) {
+    any card.ask(_, _) returned reply { identical(reply.answer, result) }
+  }
+
   var attempts = 0
   loop {
+    invariant card.ask.calls.size <= attempts < 3
+
     reply = ask_in_turn(source, rack) else return :failed("the card is accepting no requests")
     attempts += 1
     if not reply.is_worth_retrying or attempts == max_attempts { return reply.answer }
@@ -63,6 +81,17 @@ fn ask_in_turn(source: Card, rack: Rack) -> card.Reply? {
   claim after card.ask(_, _) returned reply {
     Limiters.record(source.address, _, reply.cap, reply.pause) called
   }
+
+  // The time that's counted was read after the request ended.
+  claim before Limiters.record(_, at, _, _) {
+    after card.ask(_, _) returned _ {
+      any Clock.monotonic() returned now { now == at }
+    }
+  }
+
+  // A card that has closed doesn't fail the survey.
+  claim if Limiters.turn returned :closed { succeeds and result is none }
+  claim if succeeds and result is none { Limiters.turn returned :closed }
 
   loop {
     match Limiters.turn(source.address, Clock.monotonic()) {
