@@ -34,6 +34,7 @@ table Outcome     | exit_code: u8 {
 fn outcome_of(findings: [Finding]) -> Outcome {
   claim (result is :all_ok) == findings.all(finding => finding.status() is :ok)
   claim (result is :some_over) == findings.any(finding => finding.status() is :over)
+  claim result is :all_ok | :some_over | :some_incomplete
 
   if findings.any(finding => finding.status() is :over) { return :some_over }
   if findings.any(finding => finding.status() is :incomplete) { :some_incomplete } else { :all_ok }
@@ -46,10 +47,34 @@ fn load_cards() -> List<inventory.Card> {
   listing.checked_cards()
 }
 
+fn ranked_findings(polled: [poll.Polled]) -> List<Finding> {
+  claim is_permutation(result.map(finding => finding.rack), polled.map(entry => entry.rack))
+  claim ranking.is_ranked(result)
+
+  findings = polled.map(entry => ranking.assess(entry))
+  ranked = ranking.rank(findings)
+  prove findings.map(finding => finding.rack) == polled.map(entry => entry.rack)
+  proof permutation_map(ranked, findings, finding => finding.rack)
+  ranked
+}
+
 fn survey(cards: [inventory.Card]) -> Outcome {
+  // What's printed is one report, which ranks each rack of the inventory once.
+  claim if succeeds {
+    any report.render(ranked) returned rendered {
+      io.printed() == rendered.bytes
+        and is_permutation(
+          ranked.map(finding => finding.rack),
+          cards.flat_map(each_card => each_card.racks),
+        )
+        and ranking.is_ranked(ranked)
+        and result == outcome_of(ranked)
+    }
+  }
+
   // The pool is quiet because the report already says why a card didn't answer.
   polled = with web.Http = client.new_pool(quiet: true) { poll.poll(cards) }
-  findings = ranking.rank(polled.map(entry => ranking.assess(entry)))
+  findings = ranked_findings(polled)
   io.write_stdout(report.render(findings))
   outcome_of(findings)
 }

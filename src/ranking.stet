@@ -53,14 +53,20 @@ pub fn Finding.load(self) -> Int? {
   (neutral.amps.units * 1000).ceil_div(@rack.rating.units)
 }
 
+pub spec fn is_ranked(findings: [Finding]) -> Bool {
+  every i in 0..findings.size {
+    every j in i..findings.size {
+      if findings[j].load() is some(later) {
+        findings[i].load() is some(earlier) and earlier >= later
+      }
+    }
+  }
+}
+
 // Puts the most heavily loaded racks first and the incomplete ones last. Ties keep their order.
 pub fn rank(findings: [Finding]) -> List<Finding> {
   claim is_permutation(result, findings)
-  claim every i in 0..result.size {
-    every j in i..result.size {
-      if result[j].load() is some(later) { result[i].load() is some(earlier) and earlier >= later }
-    }
-  }
+  claim is_ranked(result)
 
   findings.sorted_by(finding => -(finding.load() else -1))
 }

@@ -29,13 +29,31 @@ table label(status: Status) -> Str {
   :incomplete => "INCOMPLETE"
 }
 
+// The row names the rack, and gives its status. Only a complete rack has a neutral value in it.
+spec fn shows(cells: [Text], finding: Finding) -> Bool {
+  cells.size >= heading.size and cells[1] == finding.rack.name and match finding.neutral {
+    some(neutral) => cells[2] == (if neutral.amps > finding.rack.rating { "OVER" } else { "ok" })
+      and cells[5] == current(neutral.amps, neutral.angle)
+    none => cells[2] == "INCOMPLETE" and cells[3] == "-" and cells[5] == "-"
+  }
+}
+
 pub fn render(ranked: [Finding]) -> Text {
+  // The report begins with a table that has, below its heading, just one row for each finding.
+  claim any unicode.format_table(rows, _) returned laid_out {
+    result.starts_with(laid_out)
+      and rows.size == 1 + ranked.size
+      and every i, finding in ranked { shows(rows[1 + i], finding) }
+  }
+
   var rows: List<List<Text>> = [heading]
   for index, finding in ranked { rows.push(row(index + 1, finding)) }
   "{unicode.format_table(rows, alignments)}\n{summary(ranked)}\n{legend}\n"
 }
 
 fn row(rank: Int, finding: Finding) -> List<Text> {
+  claim shows(result, finding)
+
   var cells: List<Text> = [
     if finding.status() is :incomplete { "-" } else { "{rank}" },
     finding.rack.name,

@@ -1,5 +1,5 @@
 import ./card { Answer, Reading }
-import ./inventory { Rack }
+import ./inventory { Rack, RackName }
 import ./poll { Polled }
 
 fn finding_for(name: Str, answer: Answer) -> Finding {
@@ -41,4 +41,11 @@ test "an angle is never shown as a full turn" {
 
 test "a rack's name can't add a line to the table" {
   expect render([finding_for("A1\n   1  A2  ok", :failed("no"))]).lines().size == 5
+}
+
+test "each rack has one line, whatever its name and its answer" (racks: List<(RackName, Answer)>) {
+  findings = racks.map(((name, answer)) => finding_for(name, answer))
+  lines = render(findings).lines()
+  expect lines.size == findings.size + 4
+  for i, finding in findings { expect lines[1 + i].contains(label(finding.status())) }
 }
