@@ -58,7 +58,15 @@ fn address_of(card_url: Str) -> Text? {
   "{host}:{parts.port else usual_port}"
 }
 
+pub spec fn Card.is_as_listed(self, listed: ListedCard) -> Bool {
+  @racks == listed.racks
+    and @limit.requests == listed.request_limit
+    and @limit.window == listed.window_seconds
+}
+
 fn ListedCard.card(self) -> Card? {
+  claim if result is some(card) { card.is_as_listed(self) }
+
   base = try settings.parse_url(@url)
   site = web.site(base) catch _ { return none }
   limit = limiter.Limit { requests: @request_limit, window: @window_seconds }
@@ -66,6 +74,18 @@ fn ListedCard.card(self) -> Card? {
 }
 
 pub fn Listing.checked_cards(self) -> List<Card> {
+  // No card or rack is left out, and none has its limit or its rating changed.
+  claim if succeeds {
+    result.size == @cards.size and every i, card in result { card.is_as_listed(@cards[i]) }
+  }
+
+  // No address gets two limiters.
+  claim if succeeds {
+    every j in 0..result.size {
+      every i in 0..j { result[i].address != result[j].address }
+    }
+  }
+
   var cards = List<Card>(), addresses = Set<Text>(), names = Set<Text>()
   for position, listed in @cards {
     card = listed.card() else fail Mistake.bad_url(position)

@@ -27,6 +27,11 @@ test "a rack can't be listed twice" {
   expect listing.checked_cards() fails Mistake.repeated_rack("A1")
 }
 
+test "a rack can't be listed twice on one card either" {
+  listing = Listing { cards: [listed("http://a", ["A1", "A2", "A1"])] }
+  expect listing.checked_cards() fails Mistake.repeated_rack("A1")
+}
+
 test "a card needs an http URL" {
   listing = Listing { cards: [listed("http://a", ["A1"]), listed("ftp://b", ["A2"])] }
   expect listing.checked_cards() fails Mistake.bad_url(1)
@@ -45,6 +50,10 @@ test "a rack needs a usable name and a positive rating" {
       `{"name": "A/1", "neutral_rating_amps": 32}`,
       `{"name": "A1", "neutral_rating_amps": 0}`,
       `{"name": "A1"}`,
+      `{"name": ".", "neutral_rating_amps": 32}`,
+      `{"name": "A1", "neutral_rating_amps": -5}`,
+      `{"name": "A1", "neutral_rating_amps": 31.999}`,
+      `{"name": "A1", "neutral_rating_amps": 1000000.01}`,
     )
   ) is none
 }

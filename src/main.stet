@@ -80,6 +80,13 @@ fn survey(cards: [inventory.Card]) -> Outcome {
 }
 
 fn main() -> u8 {
+  // The survey is of all the cards that were loaded.
+  claim before survey(surveyed) {
+    any inventory.Listing.checked_cards(_) returned cards { identical(surveyed, cards) }
+  }
+
+  claim survey.calls.size <= 1
+
   _ = cli.read<Options>("neutral-survey") catch e { return cli.report(e) }
   cards = load_cards() catch e {
     return io.report(Outcome.bad_inventory.exit_code, "neutral-survey: {e}")

@@ -93,6 +93,25 @@ test "whatever fails, an overloaded rack is never passed" {
   })
 }
 
+test "the longest window and the largest rating are accepted" {
+  east = card_json("east", ["lopsided"])
+    .replace(`"window_seconds":1`, `"window_seconds":86400`)
+    .replace(`"neutral_rating_amps":20`, `"neutral_rating_amps":1000000`)
+  with_inventory([east], () => {
+    run = scenarios.start_command("racks.json")
+    expect run.wait_for_exit(24h) is none and Peers.requests == 0
+    expect run.wait_for_exit(1h) == 0
+  })
+}
+
+test "it exits with 4 if the report can't be written" {
+  with_inventory([card_json("east", ["balanced"])], () => {
+    run = scenarios.start_command("racks.json")
+    run.close_output()
+    expect run.wait_for_exit(1m) == 4 and run.stderr().contains("no report")
+  })
+}
+
 test "a bad inventory is refused before any card is asked" {
   east = card_json("east", ["balanced"])
   (cards, message): (Text, Text) = each(
@@ -100,6 +119,9 @@ test "a bad inventory is refused before any card is asked" {
     (east + "," + card_json("east", ["lopsided"]), "is listed twice"),
     (east.replace(`"request_limit":2`, `"request_limit":0`), ":1: request_limit must be"),
     (east.replace(`"window_seconds":1`, `"window_seconds":0`), ":1: window_seconds"),
+    (east.replace(`"window_seconds":1`, `"window_seconds":86401`), ":1: window_seconds"),
+    (east + "," + card_json("west", ["balanced"]), "rack balanced is listed twice"),
+    (east.replace("http", "ftp"), "cards[0].url"),
     (east.replace(`,"neutral_rating_amps":20`, ""), "neutral_rating_amps"),
     (east.replace("neutral_rating_amps", "rating"), "isn't allowed here"),
   )
