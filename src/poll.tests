@@ -46,6 +46,7 @@ type Behavior =
   | refuse(retry_after: FakeSeconds)
   | refuse_and_break_off(retry_after: FakeSeconds)
   | hang
+  | redirect
   | respond(Mixture)
 
 // Once the script has run out, the card answers at once.
@@ -117,6 +118,10 @@ fn FakeCard.receive(edit self, at_ms: Int, rack: Str) -> List<Step> {
       [test_peers.send(0, head), Step { action: :close }]
     }
     :hang => []
+    :redirect => {
+      @limit_in_force = 1
+      response(307, "location: /racks/{rack}\r\n", "")
+    }
     :respond(mixture) => {
       @limit_in_force = mixture.next_limit(@script.limit)
       @paused_until_ms = at_ms + (mixture.retry_after else 0) * 1000
@@ -208,7 +213,7 @@ fn Behavior.attempt(self) -> Attempt {
     :leave_out_l2 => :read(false)
     :busy_and_drop | :refuse(_) | :refuse_and_break_off(_) | :hang => :retry
     :respond(Mixture { status: :ok, body: :whole, .. }) => :read(true)
-    :respond(Mixture { status: :not_found, .. }) => :give_up
+    :redirect | :respond(Mixture { status: :not_found, .. }) => :give_up
     :respond(_) => :retry
   }
 }
@@ -271,6 +276,12 @@ test "a rack is given up after three attempts, and the next is still read" {
   behaviors = List.filled(3, Behavior.refuse(1))
   got = run([Script { limit: 4, seconds: 1, racks: 2, behaviors }])
   expect got.answers == [:failed("the card answered with status 429"), expected(1)]
+}
+
+test "a redirect isn't followed, since that request would have no turn" {
+  got = run([Script { limit: 1, seconds: 1, racks: 2, behaviors: [:redirect] }])
+  expect got.answers == [:failed("the card answered with status 307"), expected(1)]
+  expect got.arrival_seconds(0) == [1, 2]
 }
 
 test "a limit of 0 is obeyed, whatever the status and the body that it comes with" {
