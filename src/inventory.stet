@@ -58,7 +58,7 @@ fn address_of(card_url: Str) -> Text? {
   "{host}:{parts.port else usual_port}"
 }
 
-pub spec fn Card.is_as_listed(self, listed: ListedCard) -> Bool {
+spec fn Card.is_as_listed(self, listed: ListedCard) -> Bool {
   @racks == listed.racks
     and @limit.requests == listed.request_limit
     and @limit.window == listed.window_seconds
@@ -73,6 +73,12 @@ fn ListedCard.card(self) -> Card? {
   Card { address: try address_of(try site.address_of("/")), site, limit, racks: @racks }
 }
 
+pub spec fn has_each_address_once(cards: [Card]) -> Bool {
+  every j in 0..cards.size {
+    every i in 0..j { cards[i].address != cards[j].address }
+  }
+}
+
 pub fn Listing.checked_cards(self) -> List<Card> {
   // No card or rack is left out, and none has its limit or its rating changed.
   claim if succeeds {
@@ -80,11 +86,7 @@ pub fn Listing.checked_cards(self) -> List<Card> {
   }
 
   // No address gets two limiters.
-  claim if succeeds {
-    every j in 0..result.size {
-      every i in 0..j { result[i].address != result[j].address }
-    }
-  }
+  claim if succeeds { has_each_address_once(result) }
 
   var cards = List<Card>(), addresses = Set<Text>(), names = Set<Text>()
   for position, listed in @cards {

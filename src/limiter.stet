@@ -17,7 +17,7 @@ pub type Cap = usual | announced(Size) | unknown
 pub type Turn = now | after(Duration) | closed
 
 pub type Limiter {
-  limit: Limit,
+  pub readonly limit: Limit,
   // This is always given the usual limit, so it keeps its history when the allowance changes.
   recent: rate_limit.Window,
   allowance: Size,
