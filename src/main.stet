@@ -54,7 +54,6 @@ fn ranked_findings(polled: [poll.Polled]) -> List<Finding> {
   findings = polled.map(entry => ranking.assess(entry))
   ranked = ranking.rank(findings)
   prove findings.map(finding => finding.rack) == polled.map(entry => entry.rack)
-  proof permutation_map(ranked, findings, finding => finding.rack)
   ranked
 }
 
