@@ -32,6 +32,7 @@
 - A rack gets up to three attempts of 5 s each. It's tried again after no response, a 408, 429 or
   5xx, or a 200 whose body breaks off or isn't JSON. If none gives a reading, its row is incomplete
   and says why.
+- A redirect isn't followed, since the second request would go around the limiter.
 - A card has one request under way at a time, and the survey has at most 128. Each window is taken
   to be 2% longer than the inventory says, in case a card's clock runs slow.
 - An announced limit never raises the inventory's. A 200 that announces none restores it.
