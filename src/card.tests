@@ -90,6 +90,17 @@ test "a pause may be given as a date" {
   expect 59s <= reply.pause <= 60s
 }
 
+test "a pause's date is read by the card's own clock" {
+  card_time = Clock.now() + each(-10m, 10m)
+  headers: List<(Str, Str)> = [
+    ("Date", time.format_http(card_time)),
+    ("Retry-After", time.format_http(card_time + 5s)),
+  ]
+
+  reply = ask_card(web.reply(503, "", headers))
+  expect reply.pause == 5s and reply.cap == :unknown
+}
+
 // Returns the name that a card decodes from its request, or none if it's sent no request.
 fn name_as_received(rack: Str) -> Text? {
   var http = web.FakeHttp {}
