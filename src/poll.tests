@@ -5,6 +5,7 @@ import fake_net
 import settings
 import system
 import test_peers { Step, with_peers }
+import time
 import web
 import ./phasor { Phase }
 
@@ -18,6 +19,9 @@ type FakeRackCount = Int where 1 <= it <= 8
 type Delay = Int where 0 <= it <= 1500
 
 type AnnouncedLimit = Int where 0 <= it <= 6
+
+// What a card's clock shows, in seconds since 1970. It needn't agree with the survey's.
+type CardTime = Int where 0 <= it <= 4_000_000_000
 
 table FakeStatus | code: Int {
   ok             | 200
@@ -34,6 +38,7 @@ data Mixture {
   status: FakeStatus = :ok,
   limit: AnnouncedLimit? = none,
   retry_after: FakeSeconds? = none,
+  clock: CardTime? = none,  // A card with a clock sends a Date, and gives its pause as a date.
   body: FakeBody = :whole,
 }
 
@@ -136,10 +141,17 @@ fn Mixture.next_limit(self, usual: Int) -> Int {
   min(@limit else usual, if is_doubtful { 1 } else { usual })
 }
 
+fn http_date(seconds: Int) -> Text { time.format_http(Moment.from_seconds(seconds)) }
+
 fn Mixture.steps(self, rack: Str) -> List<Step> {
   var headers = ""
   if @limit is some(limit) { headers.add("x-ratelimit-limit: {limit}\r\n") }
-  if @retry_after is some(seconds) { headers.add("retry-after: {seconds}\r\n") }
+  if @clock is some(now) { headers.add("date: {http_date(now)}\r\n") }
+  if @retry_after is some(seconds) {
+    pause = @clock.map(now => http_date(now + seconds)) else "{seconds}"
+    headers.add("retry-after: {pause}\r\n")
+  }
+
   start = "HTTP/1.1 {@status.code} X\r\n{headers}content-length: 999\r\n\r\n{phases_json(rack)}"
   match @body {
     :whole => response(@status.code, headers, phases_json(rack))
@@ -351,6 +363,11 @@ test "more cards than connections are all read, 128 at a time" {
   // Each request is under way for 1.5 s.
   arrivals = got.arrivals_ms.flat_map(times => times)
   expect arrivals.map(now => arrivals.count(at => at <= now < at + 1500)).max() == 128
+}
+
+test "whatever a response says, the card is asked just as often as it allows" (mixture: Mixture) {
+  script = Script { limit: 6, seconds: 1, racks: 3, behaviors: List.filled(2, :respond(mixture)) }
+  expect run([script]).arrivals_ms[0].size == modeled(script, first_rack: 0).requests
 }
 
 test "whatever the cards do, none is asked too often, and each rack gets its own answer" (
