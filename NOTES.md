@@ -38,6 +38,8 @@
 - An announced limit never raises the inventory's. A 200 that announces none restores it.
 - A card gets one request per window after a 429, no response, an unreadable limit, or any other
   status but 200 that announces no limit. That lasts until its next response says otherwise.
+- A date in a Retry-After is measured from the response's Date, so a card's clock may be wrong. With
+  no readable Date, it's measured by the survey's clock.
 - A card that announces a limit of 0, or a Retry-After of over five minutes, isn't asked again, and
   its unread racks are incomplete.
 - An inventory is refused if it has no racks, an unknown key, two racks of one name, or two cards

@@ -1,5 +1,6 @@
 // The protocol of a management card: one request for a rack, and what its result means.
 import json
+import time
 import web
 import ./limiter { Cap }
 import ./phasor { Phase }
@@ -75,7 +76,7 @@ fn interpret(response: web.Response, now: Moment) -> Reply {
   }
 
   claim if response.status == 429 { result.cap is :unknown | :announced(0 | 1) }
-  claim if response.retry_after(now) is some(wait) { result.pause >= wait }
+  claim if response.retry_after(card_time(response, now)) is some(wait) { result.pause >= wait }
   claim result.pause <= 5m or result.cap is :announced(0)
 
   claim if result.answer is :reading(_) { response.status == 200 and not result.is_worth_retrying }
@@ -86,7 +87,7 @@ fn interpret(response: web.Response, now: Moment) -> Reply {
 
   answer = answer_in(response)
   is_worth_retrying = answer is :failed(_) and response.status is 200 | 408 | 429 | 500..=599
-  pause = response.retry_after(now) else 0s
+  pause = response.retry_after(card_time(response, now)) else 0s
   cap = if pause > longest_pause { Cap.announced(0) } else { cap_in(response) }
   Reply { answer, is_worth_retrying, cap, pause }
 }
@@ -106,6 +107,12 @@ fn answer_in(response: web.Response) -> Answer {
 
 fn phase_in(node: json.Node) -> Phase? {
   Phase.measured(try node.at("amps").as_float(), try node.at("degrees").as_float())
+}
+
+// A date in a Retry-After is by the card's clock, which may be far from ours.
+fn card_time(response: web.Response, now: Moment) -> Moment {
+  date = response.header("date") else return now
+  time.parse_http(date, now) else now
 }
 
 fn cap_in(response: web.Response) -> Cap {
