@@ -101,6 +101,24 @@ test "a pause's date is read by the card's own clock" {
   expect reply.pause == 5s and reply.cap == :unknown
 }
 
+test "of two limits the lower counts, and of two pauses the longer" {
+  headers: List<(Str, Str)> = [
+    ("X-RateLimit-Limit", "5"),
+    ("Retry-After", "1"),
+    ("X-RateLimit-Limit", "2"),
+    ("Retry-After", "4"),
+  ]
+
+  reply = ask_card(web.reply(200, one_phase, each(headers, headers.reversed())))
+  expect reply.cap == :announced(2) and reply.pause == 4s
+}
+
+test "a limit that isn't UTF-8 is unreadable, and not absent" {
+  head = concat(["X-RateLimit-Limit: 1", [u8(0xa0)], "\r\n"])
+  response = web.Response { status: 200, headers: web.Headers { head } }
+  expect ask_card(:response(response)).cap == :unknown
+}
+
 // Returns the name that a card decodes from its request, or none if it's sent no request.
 fn name_as_received(rack: Str) -> Text? {
   var http = web.FakeHttp {}
