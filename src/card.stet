@@ -64,10 +64,31 @@ spec fn announced_limit(response: web.Response) -> Size? {
   Size.of(try (try response.header("x-ratelimit-limit")).to_int())
 }
 
+// A limit that can't be read allows one request at most.
+spec fn keeps_within(cap: Cap, announced: [u8]) -> Bool {
+  if announced.to_int() is some(limit) and Size.of(limit) is not none {
+    cap is :announced(requests) and requests <= limit
+  } else {
+    cap is :unknown | :announced(0 | 1)
+  }
+}
+
 fn interpret(response: web.Response, now: Moment) -> Reply {
   // The survey never believes in a higher limit than the card announced, whatever the body is.
   claim if announced_limit(response) is some(limit) {
     result.cap is :announced(requests) and requests <= limit
+  }
+
+  // Every header line counts, wherever it stands and whatever the others say.
+  claim every (name, value) in response.headers.raw() {
+    if name.equals_no_case_ascii("x-ratelimit-limit") { keeps_within(result.cap, value) }
+  }
+
+  claim every (name, value) in response.headers.raw() {
+    if name.equals_no_case_ascii("retry-after")
+        and time.parse_retry_after(value, card_time(response, now)) is some(wait) {
+      result.pause >= wait
+    }
   }
 
   // Only a 200 that announces nothing shows that the card isn't busy.
