@@ -36,6 +36,7 @@
 - A card has one request under way at a time, and the survey has at most 128. Each window is taken
   to be 2% longer than the inventory says, in case a card's clock runs slow.
 - An announced limit never raises the inventory's. A 200 that announces none restores it.
+- If a response has several limits or Retry-Afters, the lowest limit and the longest pause count.
 - A card gets one request per window after a 429, no response, an unreadable limit, or any other
   status but 200 that announces no limit. That lasts until its next response says otherwise.
 - A date in a Retry-After is measured from the response's Date, so a card's clock may be wrong. With

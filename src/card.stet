@@ -60,10 +60,6 @@ fn read_body(edit call: web.Call) -> List<u8> {
   body
 }
 
-spec fn announced_limit(response: web.Response) -> Size? {
-  Size.of(try (try response.header("x-ratelimit-limit")).to_int())
-}
-
 // A limit that can't be read allows one request at most.
 spec fn keeps_within(cap: Cap, announced: [u8]) -> Bool {
   if announced.to_int() is some(limit) and Size.of(limit) is not none {
@@ -74,16 +70,12 @@ spec fn keeps_within(cap: Cap, announced: [u8]) -> Bool {
 }
 
 fn interpret(response: web.Response, now: Moment) -> Reply {
-  // The survey never believes in a higher limit than the card announced, whatever the body is.
-  claim if announced_limit(response) is some(limit) {
-    result.cap is :announced(requests) and requests <= limit
-  }
-
-  // Every header line counts, wherever it stands and whatever the others say.
+  // The survey never believes in a higher limit than any that's announced, whatever the body is.
   claim every (name, value) in response.headers.raw() {
     if name.equals_no_case_ascii("x-ratelimit-limit") { keeps_within(result.cap, value) }
   }
 
+  // Nor does it pause for less time than any Retry-After asks.
   claim every (name, value) in response.headers.raw() {
     if name.equals_no_case_ascii("retry-after")
         and time.parse_retry_after(value, card_time(response, now)) is some(wait) {
@@ -93,11 +85,12 @@ fn interpret(response: web.Response, now: Moment) -> Reply {
 
   // Only a 200 that announces nothing shows that the card isn't busy.
   claim if result.cap is :usual {
-    response.status == 200 and response.header("x-ratelimit-limit") is none
+    response.status == 200 and every (name, _) in response.headers.raw() {
+      not name.equals_no_case_ascii("x-ratelimit-limit")
+    }
   }
 
   claim if response.status == 429 { result.cap is :unknown | :announced(0 | 1) }
-  claim if response.retry_after(card_time(response, now)) is some(wait) { result.pause >= wait }
   claim result.pause <= 5m or result.cap is :announced(0)
 
   claim if result.answer is :reading(_) { response.status == 200 and not result.is_worth_retrying }
@@ -108,7 +101,7 @@ fn interpret(response: web.Response, now: Moment) -> Reply {
 
   answer = answer_in(response)
   is_worth_retrying = answer is :failed(_) and response.status is 200 | 408 | 429 | 500..=599
-  pause = response.retry_after(card_time(response, now)) else 0s
+  pause = pause_in(response, now)
   cap = if pause > longest_pause { Cap.announced(0) } else { cap_in(response) }
   Reply { answer, is_worth_retrying, cap, pause }
 }
@@ -136,13 +129,28 @@ fn card_time(response: web.Response, now: Moment) -> Moment {
   time.parse_http(date, now) else now
 }
 
-fn cap_in(response: web.Response) -> Cap {
-  header = response.header("x-ratelimit-limit") else {
-    return if response.status == 200 { :usual } else { :unknown }
-  }
+fn pause_in(response: web.Response, now: Moment) -> Duration {
+  sent_at = card_time(response, now)
+  waits = header_values(response, "retry-after")
+    .filter_map(value => time.parse_retry_after(value, sent_at))
+  waits.max() else 0s
+}
 
-  requests = Size.of(header.to_int() else return :unknown) else return :unknown
+fn cap_in(response: web.Response) -> Cap {
+  values = header_values(response, "x-ratelimit-limit")
+  if values.is_empty() and response.status == 200 { return :usual }
+
+  limits = values.map(value => Size.of(try value.to_int()))
+  lowest = limits.filter_map(limit => limit).min() else return :unknown
 
   // A 429 shows that the card has counted requests that we haven't, such as someone else's.
-  :announced(if response.status == 429 { min(requests, 1) } else { requests })
+  is_doubtful = response.status == 429 or limits.any(limit => limit is none)
+  :announced(if is_doubtful { min(lowest, 1) } else { lowest })
+}
+
+// `Response.header` would give only the first, and only if it's UTF-8.
+fn header_values(response: web.Response, wanted: Str) -> List<[u8]> {
+  response.headers.raw()
+    .filter(((name, _)) => name.equals_no_case_ascii(wanted))
+    .map(((_, value)) => value)
 }
