@@ -25,6 +25,7 @@ type CardTime = Int where 0 <= it <= 4_000_000_000
 
 table FakeStatus | code: Int {
   ok             | 200
+  moved          | 307
   not_found      | 404
   timed_out      | 408
   too_many       | 429
@@ -225,7 +226,7 @@ fn Behavior.attempt(self) -> Attempt {
     :leave_out_l2 => :read(false)
     :busy_and_drop | :refuse(_) | :refuse_and_break_off(_) | :hang => :retry
     :respond(Mixture { status: :ok, body: :whole, .. }) => :read(true)
-    :redirect | :respond(Mixture { status: :not_found, .. }) => :give_up
+    :redirect | :respond(Mixture { status: :moved | :not_found, .. }) => :give_up
     :respond(_) => :retry
   }
 }
