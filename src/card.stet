@@ -31,6 +31,11 @@ pub fn ask(site: web.Site, rack: Str) -> Reply {
 
   claim interpret returned _ or (result.cap is :unknown and result.is_worth_retrying)
 
+  // A card whose status came, but whose headers weren't read, isn't asked again.
+  claim interpret returned _
+    or result.cap is :announced(0)
+    or every web.Client.open(_, _, _, _) failed sent { sent.status() is none }
+
   api = web.Client { site, timeout, network: web.Network { reuse: :never } }
 
   // The card's limit and Retry-After have to be seen even if the body breaks off. `open` gives the
