@@ -12,8 +12,8 @@
    in a response before it enforces it, and always accepts one request in a window unless it has
    announced 0. No client could obey a limit that it hasn't been told. We also take it that a
    request which timed out doesn't reach the card afterward, and that a limit of 0 or a Retry-After
-   isn't given only in headers that break off, or on a redirect whose body does. The survey can't
-   read those, and counts them as no response.
+   isn't given only in headers that break off. The survey can't read those, and counts them as no
+   response.
 
 ## Rules that must always hold
 1. No card receives more requests in a window than its own limit, which is lower while it's busy.
@@ -42,7 +42,8 @@
 - A date in a Retry-After is measured from the response's Date, so a card's clock may be wrong. With
   no readable Date, it's measured by the survey's clock.
 - A card that announces a limit of 0, or a Retry-After of over five minutes, isn't asked again, and
-  its unread racks are incomplete.
+  its unread racks are incomplete. The same goes for a redirect whose body breaks off, and for
+  headers that are too large, since the survey isn't shown those headers, which may have said either.
 - An inventory is refused if it has no racks, an unknown key, two racks of one name, or two cards
   with the same host and port. A window is at most 24 hours. A rating is above 0 A and at most
   1,000,000 A, in hundredths. A rack's name can't be blank, `.` or `..`, or have a slash.

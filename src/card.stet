@@ -29,25 +29,21 @@ pub fn ask(site: web.Site, rack: Str) -> Reply {
       and result.is_worth_retrying == reply.is_worth_retrying
   }
 
-  claim interpret returned _ or (result.cap is :unknown and result.is_worth_retrying)
-
   // A card whose status came, but whose headers weren't read, isn't asked again.
-  claim interpret returned _
-    or result.cap is :announced(0)
-    or every web.Client.open(_, _, _, _) failed sent { sent.status() is none }
+  claim interpret returned _ or any web.Client.open(_, _, _, _) failed sent {
+    if sent.status() is none {
+      result.cap is :unknown and result.is_worth_retrying
+    } else {
+      result.cap is :announced(0)
+    }
+  }
 
   api = web.Client { site, timeout, network: web.Network { reuse: :never } }
 
   // The card's limit and Retry-After have to be seen even if the body breaks off. `open` gives the
   // headers of a 2xx before its body, and truncate_body keeps those of a 4xx or 5xx.
   var call = api.open("/racks/{rack}", web.Request { truncate_body: true }, timeout) catch sent {
-    :response(response) = sent else return Reply {
-      answer: :failed(sent.describe()),
-      is_worth_retrying: true,
-      cap: :unknown,
-      pause: 0s,
-    }
-
+    :response(response) = sent else return without_headers(sent)
     return interpret(response, Clock.now())
   }
 
@@ -57,6 +53,18 @@ pub fn ask(site: web.Site, rack: Str) -> Reply {
   }
 
   interpret(web.Response { ..call.response, body }, Clock.now())
+}
+
+// The client gives only the status of a redirect whose body breaks off. Its headers may have
+// announced a limit of 0 or any pause, so no later request is known to be allowed.
+fn without_headers(sent: web.SendResult) -> Reply {
+  has_responded = sent.status() is not none
+  Reply {
+    answer: :failed(sent.describe()),
+    is_worth_retrying: not has_responded,
+    cap: if has_responded { :announced(0) } else { :unknown },
+    pause: 0s,
+  }
 }
 
 fn read_body(edit call: web.Call) -> List<u8> {

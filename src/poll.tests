@@ -231,6 +231,10 @@ fn Behavior.attempt(self) -> Attempt {
   }
 }
 
+fn Mixture.closes_card(self) -> Bool {
+  @limit == 0 or (@status is :moved and @body is :broken_off | :stalled | :trickling)
+}
+
 // A rack that goes unread has none.
 data Modeled { readings: List<Answer?>, requests: Int }
 
@@ -242,7 +246,7 @@ fn modeled(script: Script, first_rack: Int) -> Modeled {
       if is_closed { break }
       behavior = script.behaviors.get(requests) else :answer(0)
       requests += 1
-      is_closed = behavior is :respond(mixture) and mixture.limit == 0
+      is_closed = behavior is :respond(mixture) and mixture.closes_card()
       if behavior.attempt() is :read(has_l2) { reading = expected(rack, has_l2) }
       if behavior.attempt() is not :retry { break }
     }
