@@ -105,6 +105,11 @@ fn ask_in_turn(source: Card, rack: Rack) -> card.Reply? {
     Limiters.record(source.address, _, reply.cap, reply.pause) called
   }
 
+  // A turn is asked for at a time that has really come.
+  claim before Limiters.turn(_, at) {
+    any Clock.monotonic() returned now { now == at }
+  }
+
   // The time that's counted was read after the request ended.
   claim before Limiters.record(_, at, _, _) {
     after card.ask(_, _) returned _ {
