@@ -10,10 +10,25 @@
    defines both. A rack's strips have one card, and a card may serve several racks.
 3. **How does a busy card make its lower limit known?** We take it that a card announces the limit
    in a response before it enforces it, and always accepts one request in a window unless it has
-   announced 0. No client could obey a limit that it hasn't been told. We also take it that a
-   request which timed out doesn't reach the card afterward, and that a limit of 0 or a Retry-After
-   isn't given only in headers that break off. The survey can't read those, and counts them as no
-   response.
+   announced 0. No client could obey a limit that it hasn't been told. A limit of 0 or a Retry-After
+   is missed if it's in headers that break off or are malformed, or if its value can't be read, as
+   in `0, 0`. The alternative is to give up on such a card, at the cost of its unread racks.
+4. **Should a card be left alone after a timeout?** We take it that a request which timed out
+   doesn't reach the card afterward. But a card that freezes may find them all queued when it wakes:
+   after 15 s, one with a limit of 1 a second read three at once. Giving up at the first timeout
+   would prevent that, at the cost of the card's unread racks.
+5. **Should limits hold across surveys and host names?** They're counted for one run, by host and
+   port. A card gets twice its limit if two surveys run at once, or if it's listed both by name and
+   by IP address. A new survey also doesn't know of a pause or a limit of 0 that the last one was
+   given. Closing these would take a state file with a lock, and an id for each card.
+6. **How long may one card hold up the report?** Nothing is printed until every card is done. A card
+   that's switched off costs three windows for each of its racks, which is 24 minutes for 8 racks
+   and a window of 60 s. The survey could have a deadline, or give up on a card at its first failed
+   rack.
+7. **Should phases be added before they're rounded?** Each is rounded to 0.01 A first, so a row
+   agrees with the phases that it shows, but its neutral can be 0.02 A from the sum of the card's
+   own numbers. Three phases of 10.005 A in step give 30.03 A, and three of 10.004 A are `ok` on a
+   30 A rating.
 
 ## Rules that must always hold
 1. No card receives more requests in a window than its own limit, which is lower while it's busy.
@@ -39,13 +54,18 @@
 - If a response has several limits or Retry-Afters, the lowest limit and the longest pause count.
 - A card gets one request per window after a 429, no response, an unreadable limit, or any other
   status but 200 that announces no limit. That lasts until its next response says otherwise.
+- A Retry-After that can't be read is ignored.
 - A date in a Retry-After is measured from the response's Date, so a card's clock may be wrong. With
   no readable Date, it's measured by the survey's clock.
 - A card that announces a limit of 0, or a Retry-After of over five minutes, isn't asked again, and
   its unread racks are incomplete. The same goes for a redirect whose body breaks off, and for
-  headers that are too large, since the survey isn't shown those headers, which may have said either.
+  headers that are too large, since the survey isn't shown those headers, which may have said
+  either.
+- An https card needs a certificate that the machine trusts, or that `SSL_CERT_FILE` names. Its
+  answer counts as broken off if it gives no length and closes without ending TLS properly.
 - An inventory is refused if it has no racks, an unknown key, two racks of one name, or two cards
   with the same host and port. A window is at most 24 hours. A rating is above 0 A and at most
   1,000,000 A, in hundredths. A rack's name can't be blank, `.` or `..`, or have a slash.
 - A rack whose name a server might decode as another path, such as `%2e`, `..;1` or one with a NUL,
-  isn't asked for. Its row is incomplete and says why.
+  isn't asked for, though it uses up three of its card's windows. Its row is incomplete and says
+  why.
