@@ -45,7 +45,7 @@ test "a phase that isn't a whole measurement is missing, and the others are kept
 }
 
 test "a passing failure is worth retrying, and leaves the limit unknown" {
-  reply = ask_card(each(web.reply(429), web.reply(503, one_phase), :timed_out, :lost(:no_response)))
+  reply = ask_card(each(web.reply(429), web.reply(503, one_phase), :lost(:no_response)))
   expect reply.answer is :failed(_) and reply.is_worth_retrying and reply.cap == :unknown
 }
 

@@ -1,5 +1,5 @@
 // These tests poll scripted cards over a simulated network and clock. Each card counts the requests
-// that reach it, and the test fails at the first one that's over the limit then in force.
+// that it reads, and the test fails at the first one that's over the limit then in force.
 import client
 import fake_net
 import settings
@@ -17,6 +17,7 @@ type FakeLimit = Int where 1 <= it <= 6
 type FakeSeconds = Int where 1 <= it <= 3
 type FakeRackCount = Int where 1 <= it <= 8
 type Delay = Int where 0 <= it <= 1500
+type FrozenSeconds = Int where 1 <= it <= 60
 
 type AnnouncedLimit = Int where 0 <= it <= 6
 
@@ -52,6 +53,7 @@ type Behavior =
   | refuse(retry_after: FakeSeconds)
   | refuse_and_break_off(retry_after: FakeSeconds)
   | hang
+  | freeze(FrozenSeconds)  // On waking, it reads this request and any others that are waiting.
   | redirect
   | respond(Mixture)
 
@@ -68,6 +70,7 @@ type FakeCard {
   limit_in_force: Int,
   paused_until_ms: Int = 0,
   answering_until_ms: Int = 0,
+  frozen_until_ms: Int = 0,
   arrivals_ms: List<Int> = [],
 }
 
@@ -92,8 +95,11 @@ fn response(status: Int, headers: Str, body: Str, delay_ms: Int = 0) -> List<Ste
   ]
 }
 
-fn FakeCard.receive(edit self, at_ms: Int, rack: Str) -> List<Step> {
+fn FakeCard.receive(edit self, sent_ms: Int, rack: Str) -> List<Step> {
   behavior = @script.behaviors.get(@arrivals_ms.size) else :answer(0)
+  if behavior is :freeze(seconds) { @frozen_until_ms = sent_ms + seconds * 1000 }
+
+  at_ms = max(sent_ms, @frozen_until_ms)
   @arrivals_ms.push(at_ms)
   expect @arrivals_ms.count(earlier => at_ms - earlier < @script.seconds * 1000) <= @limit_in_force
   expect at_ms >= @paused_until_ms
@@ -124,6 +130,7 @@ fn FakeCard.receive(edit self, at_ms: Int, rack: Str) -> List<Step> {
       [test_peers.send(0, head), Step { action: :close }]
     }
     :hang => []
+    :freeze(_) => response(200, "", phases_json(rack), at_ms - sent_ms)
     :redirect => {
       @limit_in_force = 1
       response(307, "location: /racks/{rack}\r\n", "")
@@ -218,13 +225,15 @@ fn Run.arrival_seconds(self, card_index: Int) -> List<Int> {
 
 // ## A plain model of the rules in NOTES.md for trying again and giving up
 
-type Attempt = read(has_l2: Bool) | retry | give_up
+type Attempt = read(has_l2: Bool) | retry | give_up | unanswered
 
 fn Behavior.attempt(self) -> Attempt {
   match self {
     :answer(_) | :busy(_) => :read(true)
     :leave_out_l2 => :read(false)
-    :busy_and_drop | :refuse(_) | :refuse_and_break_off(_) | :hang => :retry
+    :freeze(seconds) if seconds < 30 => :read(true)
+    :freeze(_) | :hang => :unanswered
+    :busy_and_drop | :refuse(_) | :refuse_and_break_off(_) => :retry
     :respond(Mixture { status: :ok, body: :whole, .. }) => :read(true)
     :redirect | :respond(Mixture { status: :moved | :not_found, .. }) => :give_up
     :respond(_) => :retry
@@ -235,19 +244,23 @@ fn Mixture.closes_card(self) -> Bool {
   @limit == 0 or (@status is :moved and @body is :broken_off | :stalled | :trickling)
 }
 
-// A rack that goes unread has none.
+const stopped_answering = Answer.failed("not asked, because the card stopped answering")
+
+// A rack that goes unread has none, unless it's skipped because of an earlier rack.
 data Modeled { readings: List<Answer?>, requests: Int }
 
 fn modeled(script: Script, first_rack: Int) -> Modeled {
   var readings = List<Answer?>(), requests = 0, is_closed = false
+  var skipped: Answer? = none
   for rack in first_rack..first_rack + script.racks {
-    var reading: Answer? = none
+    var reading = skipped
     for _ in 0..3 {
-      if is_closed { break }
+      if is_closed or skipped is not none { break }
       behavior = script.behaviors.get(requests) else :answer(0)
       requests += 1
       is_closed = behavior is :respond(mixture) and mixture.closes_card()
       if behavior.attempt() is :read(has_l2) { reading = expected(rack, has_l2) }
+      if behavior.attempt() is :unanswered { skipped = stopped_answering }
       if behavior.attempt() is not :retry { break }
     }
 
@@ -255,6 +268,10 @@ fn modeled(script: Script, first_rack: Int) -> Modeled {
   }
 
   Modeled { readings, requests }
+}
+
+fn as_modeled(answer: Answer) -> Answer? {
+  if answer is :failed(reason) and not reason.starts_with("not asked") { none } else { answer }
 }
 
 // ## Tests
@@ -282,7 +299,7 @@ test "a request that fails is sent again" {
     Behavior.busy_and_drop,
     :refuse(3),
     :refuse_and_break_off(3),
-    :hang,
+    :respond(Mixture { body: :stalled }),
     :respond(Mixture { status: :timed_out }),
   )
   got = run([Script { limit: 4, seconds: 1, racks: 2, behaviors: [:answer(0), failure, failure] }])
@@ -336,17 +353,34 @@ test "a body that never ends is no reading, even if what came of it is JSON" {
   expect got.answers == [:failed("the card's answer broke off")] and got.arrivals_ms[0].size == 3
 }
 
-test "an attempt is given 5 s in all, however the card drags it out" {
+test "a card that freezes is waited for, and then reads one request at a time" {
+  seconds = each(15, 28, 29)
+  got = run([Script { limit: 1, seconds: 1, racks: 3, behaviors: [:freeze(seconds)] }])
+  expect got.answers == [expected(0), expected(1), expected(2)]
+  expect got.arrival_seconds(0) == [seconds + 1, seconds + 2, seconds + 3]
+}
+
+test "a card that gives no response in 30 s isn't asked again, and loses only its unread racks" {
+  got = run([
+    Script { limit: 4, seconds: 1, racks: 4, behaviors: [:answer(0), each(:hang, :freeze(31))] },
+    Script { limit: 1, seconds: 1, racks: 2, behaviors: [:freeze(20), :freeze(20)] },
+  ])
+
+  expect got.answers[..4]
+    == [expected(0), :failed("no response in time"), stopped_answering, stopped_answering]
+  expect got.answers[4..] == [expected(4), expected(5)] and got.arrivals_ms[0].size == 2
+}
+
+test "an attempt is given 30 s in all, however the card drags its body out" {
   slow = each(
-    Behavior.hang,
-    :respond(Mixture { limit: 1, body: :stalled }),
+    Behavior.respond(Mixture { limit: 1, body: :stalled }),
     :respond(Mixture { limit: 1, body: :trickling }),
     :respond(Mixture { status: :unavailable, body: :trickling }),
   )
 
   // The attempt is followed by a wait of one window.
   got = run([Script { limit: 4, seconds: 1, racks: 1, behaviors: [slow] }])
-  expect got.answers == [expected(0)] and got.arrival_seconds(0) == [1, 7]
+  expect got.answers == [expected(0)] and got.arrival_seconds(0) == [1, 32]
 }
 
 test "a survey that follows another stays within the limit" {
@@ -386,6 +420,5 @@ test "whatever the cards do, none is asked too often, and each rack gets its own
     readings.extend(model.readings)
   }
 
-  expect got.answers.map(answer => if answer is :failed(_) { none } else { some(answer) })
-    == readings
+  expect got.answers.map(answer => as_modeled(answer)) == readings
 }
