@@ -29,12 +29,13 @@ pub fn ask(site: web.Site, rack: Str) -> Reply {
       and result.is_worth_retrying == reply.is_worth_retrying
   }
 
-  // A card whose status came, but whose headers weren't read, isn't asked again.
+  // With no headers to go by, a card is asked again only if the request never left or the
+  // connection has ended. Any other request may still be waiting, or have had an unseen answer.
   claim interpret returned _ or any web.Client.open(_, _, _, _) failed sent {
-    if sent.status() is none {
+    if sent is :not_sent(_) | :invalid(_) | :lost(_) {
       result.cap is :unknown and result.is_worth_retrying
     } else {
-      result.cap is :announced(0)
+      result.cap is :announced(0) and not result.is_worth_retrying
     }
   }
 
