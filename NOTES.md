@@ -13,25 +13,22 @@
    announced 0. No client could obey a limit that it hasn't been told. A limit of 0 or a Retry-After
    is missed if it's in headers that break off or are malformed, or if its value can't be read, as
    in `0, 0`. The alternative is to give up on such a card, at the cost of its unread racks.
-4. **Should a card be left alone after a timeout?** We take it that a request which timed out
-   doesn't reach the card afterward. But a card that freezes may find them all queued when it wakes:
-   after 15 s, one with a limit of 1 a second read three at once. Giving up at the first timeout
-   would prevent that, at the cost of the card's unread racks.
-5. **Should limits hold across surveys and host names?** They're counted for one run, by host and
+4. **Should limits hold across surveys and host names?** They're counted for one run, by host and
    port. A card gets twice its limit if two surveys run at once, or if it's listed both by name and
    by IP address. A new survey also doesn't know of a pause or a limit of 0 that the last one was
    given. Closing these would take a state file with a lock, and an id for each card.
-6. **How long may one card hold up the report?** Nothing is printed until every card is done. A card
+5. **How long may one card hold up the report?** Nothing is printed until every card is done. A card
    that's switched off costs three windows for each of its racks, which is 24 minutes for 8 racks
    and a window of 60 s. The survey could have a deadline, or give up on a card at its first failed
    rack.
-7. **Should phases be added before they're rounded?** Each is rounded to 0.01 A first, so a row
+6. **Should phases be added before they're rounded?** Each is rounded to 0.01 A first, so a row
    agrees with the phases that it shows, but its neutral can be 0.02 A from the sum of the card's
    own numbers. Three phases of 10.005 A in step give 30.03 A, and three of 10.004 A are `ok` on a
    30 A rating.
 
 ## Rules that must always hold
-1. No card receives more requests in a window than its own limit, which is lower while it's busy.
+1. No card reads more requests in a window than its own limit, which is lower while it's busy. That
+   holds even if it freezes and then reads all that's waiting.
 2. A neutral current is never larger than the sum of the rack's three phase magnitudes.
 3. Every angle is at least 0° and less than 360°.
 4. A rack that lacks any phase reading is reported as incomplete, and never given a neutral value.
@@ -44,16 +41,22 @@
 - LOAD is rounded up to 0.1%. Racks with the same LOAD keep the inventory's order.
 - A phase counts as missing unless it has a finite angle and a magnitude from 0 to 1,000,000 A. The
   card isn't asked again for it.
-- A rack gets up to three attempts of 5 s each. It's tried again after no response, a 408, 429 or
-  5xx, or a 200 whose body breaks off or isn't JSON. If none gives a reading, its row is incomplete
-  and says why.
+- A rack gets up to three attempts. It's tried again after a failed or dropped connection, a 408,
+  429 or 5xx, or a 200 whose body breaks off or isn't JSON. If none gives a reading, its row is
+  incomplete and says why.
+- An attempt has 30 s in all, of which connecting may take 5 s, and a TLS handshake another 10 s. A
+  body that hasn't ended by then counts as broken off.
+- A card that was sent a request, and hasn't given a response's headers in that time, isn't asked
+  again. That rack says `no response in time`, and the later ones say `not asked, because the card
+  stopped answering`.
 - A redirect isn't followed, since the second request would go around the limiter.
 - A card has one request under way at a time, and the survey has at most 128. Each window is taken
   to be 2% longer than the inventory says, in case a card's clock runs slow.
 - An announced limit never raises the inventory's. A 200 that announces none restores it.
 - If a response has several limits or Retry-Afters, the lowest limit and the longest pause count.
-- A card gets one request per window after a 429, no response, an unreadable limit, or any other
-  status but 200 that announces no limit. That lasts until its next response says otherwise.
+- A card gets one request per window after a 429, a failed or dropped connection, an unreadable
+  limit, or any other status but 200 that announces no limit. That lasts until its next response
+  says otherwise.
 - A Retry-After that can't be read is ignored.
 - A date in a Retry-After is measured from the response's Date, so a card's clock may be wrong. With
   no readable Date, it's measured by the survey's clock.

@@ -5,7 +5,9 @@ import web
 import ./limiter { Cap }
 import ./phasor { Phase }
 
-const timeout = 5s
+// This is for a whole attempt, including the time that it takes to connect.
+const timeout = 30s
+const connect_timeout = 5s
 
 // A card that asks for a longer wait is given up on, so that it can't hold up the whole report.
 const longest_pause = 5m
@@ -15,7 +17,18 @@ pub data Reading { l1: Phase?, l2: Phase?, l3: Phase? }
 
 pub type Answer = reading(Reading) | failed(reason: Text)
 
-pub data Reply { answer: Answer, is_worth_retrying: Bool, cap: Cap, pause: Duration }
+// A failure of the card as a whole, and not of one rack.
+pub table Outage | reason: Str {
+  silent         | "the card stopped answering"
+}
+
+pub data Reply {
+  answer: Answer,
+  is_worth_retrying: Bool,
+  cap: Cap,
+  pause: Duration,
+  outage: Outage? = none,
+}
 
 // Sends one request at most. The client would resend by itself if a pooled connection dropped, and
 // the limiter wouldn't hear of that, so each request has a connection of its own.
@@ -39,7 +52,7 @@ pub fn ask(site: web.Site, rack: Str) -> Reply {
     }
   }
 
-  api = web.Client { site, timeout, network: web.Network { reuse: :never } }
+  api = web.Client { site, timeout, network: web.Network { reuse: :never, connect_timeout } }
 
   // The card's limit and Retry-After have to be seen even if the body breaks off. `open` gives the
   // headers of a 2xx before its body, and truncate_body keeps those of a 4xx or 5xx.
@@ -56,16 +69,23 @@ pub fn ask(site: web.Site, rack: Str) -> Reply {
   interpret(web.Response { ..call.response, body }, Clock.now())
 }
 
-// The client gives only the status of a redirect whose body breaks off. Its headers may have
-// announced a limit of 0 or any pause, so no later request is known to be allowed.
+// No later request is known to be allowed in two cases. A frozen card may still hold a request that
+// got no response, and would read it together with the next. And the client gives only the status
+// of a redirect whose body breaks off, though its headers may have announced a limit of 0.
 fn without_headers(sent: web.SendResult) -> Reply {
-  has_responded = sent.status() is not none
+  may_ask_again = sent is :not_sent(_) | :invalid(_) | :lost(_)
   Reply {
     answer: :failed(sent.describe()),
-    is_worth_retrying: not has_responded,
-    cap: if has_responded { :announced(0) } else { :unknown },
+    is_worth_retrying: may_ask_again,
+    cap: if may_ask_again { :unknown } else { :announced(0) },
     pause: 0s,
+    outage: outage_shown_by(sent),
   }
+}
+
+table outage_shown_by(sent: web.SendResult) -> Outage? {
+  :timed_out => :silent
+  else       => none
 }
 
 fn read_body(edit call: web.Call) -> List<u8> {

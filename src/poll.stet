@@ -1,7 +1,7 @@
 // Polls all of the cards at once, each under its own request limit.
 import semaphore
 import tasks
-import ./card { Answer }
+import ./card { Answer, Outage }
 import ./inventory { Card, Rack }
 import ./limiter { Cap, Limiter, Turn }
 
@@ -11,6 +11,9 @@ const max_attempts = 3
 const max_connections = 128
 
 pub data Polled { rack: Rack, answer: Answer }
+
+// A rack's answer, and the outage for which its card is then given up on, if there's one.
+data Outcome { answer: Answer, outage: Outage? = none }
 
 type LimiterMap { by_address: Map<Text, Limiter> }
 
@@ -75,25 +78,41 @@ fn poll_cards(cards: [Card]) -> List<Answer> {
 fn poll_card(source: Card) -> List<Answer> {
   claim if succeeds { result.size == source.racks.size }
 
-  source.racks.map(rack => read_rack(source, rack))
+  var answers = List<Answer>(), outage: Outage? = none
+  for rack in source.racks {
+    if outage is some(cause) {
+      answers.push(:failed("not asked, because {cause.reason}"))
+      continue
+    }
+
+    outcome = read_rack(source, rack)
+    answers.push(outcome.answer)
+    outage = outcome.outage
+  }
+
+  answers
 }
 
-fn read_rack(source: Card, rack: Rack) -> Answer {
+fn read_rack(source: Card, rack: Rack) -> Outcome {
   claim card.ask.calls.size <= 3
 
   // A reading is one that this rack's own card gave, when it was asked for this rack.
   claim before card.ask(site, name) { site == source.site and name == rack.name }
-  claim if succeeds and result is :reading(_) {
-    any card.ask(_, _) returned reply { identical(reply.answer, result) }
+  claim if succeeds and result.answer is :reading(_) {
+    any card.ask(_, _) returned reply { identical(reply.answer, result.answer) }
   }
 
   var attempts = 0
   loop {
     invariant card.ask.calls.size <= attempts < 3
 
-    reply = ask_in_turn(source, rack) else return :failed("the card is accepting no requests")
+    reply = ask_in_turn(source, rack)
+      else return Outcome { answer: :failed("the card is accepting no requests") }
+
     attempts += 1
-    if not reply.is_worth_retrying or attempts == max_attempts { return reply.answer }
+    if not reply.is_worth_retrying or attempts == max_attempts {
+      return Outcome { answer: reply.answer, outage: reply.outage }
+    }
   }
 }
 
