@@ -113,6 +113,25 @@ test "of two limits the lower counts, and of two pauses the longer" {
   expect reply.cap == :announced(2) and reply.pause == 4s
 }
 
+test "each part of a joined limit counts" {
+  expect cap_after(200, each("0, 0", "5, 0", "0,5", "x, 0", "0,")) == :announced(0)
+  expect cap_after(200, each("5, 3", "3 ,\t5")) == :announced(3)
+  expect cap_after(200, each("5, x", "5,")) == :announced(1)
+  expect cap_after(200, each("x, y", ",")) == :unknown
+}
+
+fn pause_after(retry_after: Str) -> Duration {
+  ask_card(web.reply(503, "", [("Retry-After", retry_after)])).pause
+}
+
+test "each whole number in a joined pause counts" {
+  expect pause_after(each("1, 3", "3,1", "x, 3", "3,", "3, 4.5", "3, -9")) == 3s
+  expect pause_after("{time.format_http(Clock.now() + 60s)}, 3") == 3s
+  expect ask_card(web.reply(503, "", [("Retry-After", "1, 301")])).cap == :announced(0)
+}
+
+test "a fraction that stands alone is rounded up" { expect pause_after("2.5") == 3s }
+
 test "a limit that isn't UTF-8 is unreadable, and not absent" {
   head = concat(["X-RateLimit-Limit: 1", [u8(0xa0)], "\r\n"])
   response = web.Response { status: 200, headers: web.Headers { head } }
