@@ -106,7 +106,9 @@ spec fn keeps_within(cap: Cap, announced: [u8]) -> Bool {
 fn interpret(response: web.Response, now: Moment) -> Reply {
   // The survey never believes in a higher limit than any that's announced, whatever the body is.
   claim every (name, value) in response.headers.raw() {
-    if name.equals_no_case_ascii("x-ratelimit-limit") { keeps_within(result.cap, value) }
+    if name.equals_no_case_ascii("x-ratelimit-limit") {
+      every part in value.split(',').list() { keeps_within(result.cap, part.trim()) }
+    }
   }
 
   // Nor does it pause for less time than any Retry-After asks.
@@ -114,6 +116,18 @@ fn interpret(response: web.Response, now: Moment) -> Reply {
     if name.equals_no_case_ascii("retry-after")
         and time.parse_retry_after(value, card_time(response, now)) is some(wait) {
       result.pause >= wait
+    }
+  }
+
+  // That goes for each whole number in a list, too.
+  claim every (name, value) in response.headers.raw() {
+    if name.equals_no_case_ascii("retry-after") {
+      every part in value.split(',').list() {
+        if part.trim().all(byte => byte.is_digit())
+            and time.parse_retry_after(part.trim(), card_time(response, now)) is some(wait) {
+          result.pause >= wait
+        }
+      }
     }
   }
 

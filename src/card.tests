@@ -130,6 +130,29 @@ test "each whole number in a joined pause counts" {
   expect ask_card(web.reply(503, "", [("Retry-After", "1, 301")])).cap == :announced(0)
 }
 
+type SmallNumber = Int where -1 <= it <= 400
+type HeaderValue = number(SmallNumber) | word | blank
+
+fn HeaderValue.written(self) -> Text {
+  match self {
+    :number(number) => "{number}"
+    :word => "x"
+    :blank => ""
+  }
+}
+
+test "repeated headers mean the same once a proxy has joined them" (
+  first: HeaderValue,
+  others: List<HeaderValue>,
+) {
+  name = each("X-RateLimit-Limit", "Retry-After")
+  status: u16 = each(200, 429, 503)
+  values = ([first] + others).map(value => value.written())
+  joined = values.join(each(", ", ","))
+  expect ask_card(web.reply(status, one_phase, [(name, joined)]))
+    == ask_card(web.reply(status, one_phase, values.map(value => (name, value[..]))))
+}
+
 test "a fraction that stands alone is rounded up" { expect pause_after("2.5") == 3s }
 
 test "a limit that isn't UTF-8 is unreadable, and not absent" {
