@@ -11,8 +11,8 @@
 3. **How does a busy card make its lower limit known?** We take it that a card announces the limit
    in a response before it enforces it, and always accepts one request in a window unless it has
    announced 0. No client could obey a limit that it hasn't been told. A limit of 0 or a Retry-After
-   is missed if it's in headers that break off or are malformed, or if its value can't be read, as
-   in `0, 0`. The alternative is to give up on such a card, at the cost of its unread racks.
+   is missed if it's in headers that break off or are malformed, or if its value can't be read. The
+   alternative is to give up on such a card, at the cost of its unread racks.
 4. **Should limits hold across surveys and host names?** They're counted for one run, by host and
    port. A card gets twice its limit if two surveys run at once, or if it's listed both by name and
    by IP address. A new survey also doesn't know of a pause or a limit of 0 that the last one was
@@ -54,6 +54,8 @@
   to be 2% longer than the inventory says, in case a card's clock runs slow.
 - An announced limit never raises the inventory's. A 200 that announces none restores it.
 - If a response has several limits or Retry-Afters, the lowest limit and the longest pause count.
+- Each part of a limit between commas counts as its own header, so `5, 3` means 3, and `5, x` and
+  `5,` mean 1. In a Retry-After that isn't a date, each part that's a whole number counts.
 - A card gets one request per window after a 429, a failed or dropped connection, an unreadable
   limit, or any other status but 200 that announces no limit. That lasts until its next response
   says otherwise.

@@ -178,22 +178,45 @@ fn card_time(response: web.Response, now: Moment) -> Moment {
 }
 
 fn pause_in(response: web.Response, now: Moment) -> Duration {
+  claim every part in parts_of(header_values(response, "retry-after")) {
+    if part.all(byte => byte.is_digit())
+        and time.parse_retry_after(part, card_time(response, now)) is some(wait) {
+      result >= wait
+    }
+  }
+
   sent_at = card_time(response, now)
-  waits = header_values(response, "retry-after")
-    .filter_map(value => time.parse_retry_after(value, sent_at))
+  values = header_values(response, "retry-after")
+
+  // A date has a comma of its own, so it's read whole. Neither of its parts is a whole number.
+  numbers = parts_of(values).filter(part => part.all(byte => byte.is_digit()))
+  waits = (values + numbers).filter_map(value => time.parse_retry_after(value, sent_at))
   waits.max() else 0s
 }
 
 fn cap_in(response: web.Response) -> Cap {
+  claim every part in parts_of(header_values(response, "x-ratelimit-limit")) {
+    keeps_within(result, part)
+  }
+
   values = header_values(response, "x-ratelimit-limit")
   if values.is_empty() and response.status == 200 { return :usual }
 
-  limits = values.map(value => Size.of(try value.to_int()))
+  limits = parts_of(values).map(part => Size.of(try part.to_int()))
   lowest = limits.filter_map(limit => limit).min() else return :unknown
 
   // A 429 shows that the card has counted requests that we haven't, such as someone else's.
   is_doubtful = response.status == 429 or limits.any(limit => limit is none)
   :announced(if is_doubtful { min(lowest, 1) } else { lowest })
+}
+
+// A proxy may join repeated headers with commas.
+fn parts_of(values: [[u8]]) -> List<[u8]> {
+  claim every value in values {
+    every part in value.split(',').list() { result.has(part.trim()) }
+  }
+
+  values.flat_map(value => value.split(',').list()).map(part => part.trim())
 }
 
 // `Response.header` would give only the first, and only if it's UTF-8.
