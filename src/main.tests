@@ -76,6 +76,60 @@ test "a card that's down makes only its own racks incomplete, and the exit code 
   })
 }
 
+// Nothing listens at this card's port.
+fn switched_off_json(port: Int, racks: [Str]) -> Text {
+  card_json("east", racks).replace(peer_address("east"), "http://127.0.0.1:{port}")
+}
+
+test "a switched-off card holds up the report for just one rack's attempts" {
+  off = switched_off_json(1, ["A01", "A02", "A03", "A04", "A05", "A06", "A07", "A08"])
+  with_inventory([off.replace(`"window_seconds":1`, `"window_seconds":60`)], () => {
+    run = scenarios.start_command("racks.json")
+    expect run.wait_for_exit(185s) == 3 and run.stderr() == ""
+    expect run.stdout() == """
+      RANK  RACK  STATUS      LOAD  RATING  NEUTRAL  L1  L2  L3
+         -  A01   INCOMPLETE     -   20.00        -   -   -   -  not sent, because the connection failed: connection refused
+         -  A02   INCOMPLETE     -   20.00        -   -   -   -  not asked, because the card couldn't be reached
+         -  A03   INCOMPLETE     -   20.00        -   -   -   -  not asked, because the card couldn't be reached
+         -  A04   INCOMPLETE     -   20.00        -   -   -   -  not asked, because the card couldn't be reached
+         -  A05   INCOMPLETE     -   20.00        -   -   -   -  not asked, because the card couldn't be reached
+         -  A06   INCOMPLETE     -   20.00        -   -   -   -  not asked, because the card couldn't be reached
+         -  A07   INCOMPLETE     -   20.00        -   -   -   -  not asked, because the card couldn't be reached
+         -  A08   INCOMPLETE     -   20.00        -   -   -   -  not asked, because the card couldn't be reached
+
+      8 racks: 0 over, 0 ok, 8 incomplete.
+      Currents are amps@degrees. NEUTRAL is the phasor sum, and leaves out harmonics.
+
+      """
+  })
+}
+
+test "each switched-off card is given up on by itself" {
+  cards = [
+    switched_off_json(1, ["A01", "A02"]),
+    card_json("west", ["balanced"]),
+    switched_off_json(2, ["B01", "B02", "B03"]),
+  ]
+
+  with_inventory(cards, () => {
+    run = run_command("racks.json")
+    expect run.stdout == """
+      RANK  RACK      STATUS      LOAD  RATING   NEUTRAL        L1          L2          L3
+         1  balanced  ok          0.0%   20.00  0.00@0.0  9.00@0.0  9.00@240.0  9.00@120.0
+         -  A01       INCOMPLETE     -   20.00         -         -           -           -  not sent, because the connection failed: connection refused
+         -  A02       INCOMPLETE     -   20.00         -         -           -           -  not asked, because the card couldn't be reached
+         -  B01       INCOMPLETE     -   20.00         -         -           -           -  not sent, because the connection failed: connection refused
+         -  B02       INCOMPLETE     -   20.00         -         -           -           -  not asked, because the card couldn't be reached
+         -  B03       INCOMPLETE     -   20.00         -         -           -           -  not asked, because the card couldn't be reached
+
+      6 racks: 0 over, 1 ok, 5 incomplete.
+      Currents are amps@degrees. NEUTRAL is the phasor sum, and leaves out harmonics.
+
+      """
+    expect run.exit_code == 3 and run.stderr == ""
+  })
+}
+
 test "a card that announces a limit of 0 costs no rack its row" {
   cards = [card_json("closed", ["balanced", "no-l3"]), card_json("west", ["lopsided"])]
   with_inventory(cards, () => {
