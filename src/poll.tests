@@ -2,6 +2,7 @@
 // that it reads, and the test fails at the first one that's over the limit then in force.
 import client
 import fake_net
+import net
 import settings
 import system
 import test_peers { Step, with_peers }
@@ -57,12 +58,22 @@ type Behavior =
   | redirect
   | respond(Mixture)
 
-// Once the script has run out, the card answers at once.
+// What becomes of one attempt to connect.
+type Dial = accepted | refused(net.NotConnected) | ignored
+
+table outcome_of(dial: Dial) -> fake_net.ConnectOutcome {
+  :accepted     => :delay(0)
+  :refused(why) => :refused(why)
+  :ignored      => :silent
+}
+
+// Once the script has run out, the card accepts each connection and answers at once.
 data Script {
   limit: FakeLimit,
   seconds: FakeSeconds,
   racks: FakeRackCount,
   behaviors: List<Behavior> = [],
+  dials: List<Dial> = [],
 }
 
 type FakeCard {
@@ -198,7 +209,10 @@ fn run(scripts: [Script], surveys: Int = 1) -> Run {
   var fakes = scripts.map(script => FakeCard { script, limit_in_force: script.limit })
   outcome = with_peers(
     1h,
-    List.filled_by(scripts.size, i => test_peers.Server { port: first_port + i }),
+    List.filled_by(scripts.size, i => test_peers.Server {
+      port: first_port + i,
+      dials: (scripts[i].dials + [:accepted]).map(dial => outcome_of(dial)),
+    }),
     [],
     (event, received) => {
       request = test_peers.read_http_message(edit received) else return []
@@ -245,17 +259,22 @@ fn Mixture.closes_card(self) -> Bool {
 }
 
 const stopped_answering = Answer.failed("not asked, because the card stopped answering")
+const not_reached = Answer.failed("not asked, because the card couldn't be reached")
 
 // A rack that goes unread has none, unless it's skipped because of an earlier rack.
 data Modeled { readings: List<Answer?>, requests: Int }
 
 fn modeled(script: Script, first_rack: Int) -> Modeled {
-  var readings = List<Answer?>(), requests = 0, is_closed = false
+  var readings = List<Answer?>(), dials = 0, requests = 0, is_closed = false
   var skipped: Answer? = none
   for rack in first_rack..first_rack + script.racks {
     var reading = skipped
+    requests_before = requests
     for _ in 0..3 {
       if is_closed or skipped is not none { break }
+      dials += 1
+      if script.dials.get(dials - 1) is some(:refused(_) | :ignored) { continue }
+
       behavior = script.behaviors.get(requests) else :answer(0)
       requests += 1
       is_closed = behavior is :respond(mixture) and mixture.closes_card()
@@ -264,6 +283,7 @@ fn modeled(script: Script, first_rack: Int) -> Modeled {
       if behavior.attempt() is not :retry { break }
     }
 
+    if requests == requests_before and not is_closed { skipped = skipped else not_reached }
     readings.push(reading)
   }
 
@@ -310,6 +330,35 @@ test "a rack is given up after three attempts, and the next is still read" {
   behaviors = List.filled(3, Behavior.refuse(1))
   got = run([Script { limit: 4, seconds: 1, racks: 2, behaviors }])
   expect got.answers == [:failed("the card answered with status 429"), expected(1)]
+}
+
+test "a card that can't be reached three times for a rack loses only its unread racks" {
+  dial = each(Dial.ignored, :refused(each(net.NotConnected.all)))
+  got = run([
+    Script { limit: 4, seconds: 1, racks: 4, dials: [:accepted, dial, :ignored, dial] },
+    Script { limit: 1, seconds: 3, racks: 8 },
+  ])
+
+  expect got.answers[0] == expected(0) and got.arrivals_ms[0].size == 1
+  expect got.answers[1] is :failed(reason) and reason.starts_with("not sent")
+  expect got.answers[2..] == [not_reached, not_reached] + List.filled_by(8, i => expected(4 + i))
+}
+
+test "a card that's reached in any of a rack's attempts is still asked for its next rack" {
+  var dials = List.filled(3, Dial.refused(:not_listening))
+  dials[each(0..3)] = :accepted
+  behaviors = [each(Behavior.busy_and_drop, :respond(Mixture { status: :unavailable }))]
+
+  // The next rack's first two attempts fail too, which doesn't add to the count.
+  got = run([
+    Script { limit: 4, seconds: 1, racks: 2, behaviors, dials: dials + [:ignored, :ignored] },
+  ])
+  expect got.answers[0] is :failed(_) and got.answers[1] == expected(1)
+}
+
+test "connecting is given 5 s" {
+  got = run([Script { limit: 4, seconds: 1, racks: 1, dials: [:ignored] }])
+  expect got.answers == [expected(0)] and got.arrival_seconds(0) == [7]
 }
 
 test "a redirect isn't followed, since that request would have no turn" {
