@@ -17,11 +17,7 @@
    port. A card gets twice its limit if two surveys run at once, or if it's listed both by name and
    by IP address. A new survey also doesn't know of a pause or a limit of 0 that the last one was
    given. Closing these would take a state file with a lock, and an id for each card.
-5. **How long may one card hold up the report?** Nothing is printed until every card is done. A card
-   that's switched off costs three windows for each of its racks, which is 24 minutes for 8 racks
-   and a window of 60 s. The survey could have a deadline, or give up on a card at its first failed
-   rack.
-6. **Should phases be added before they're rounded?** Each is rounded to 0.01 A first, so a row
+5. **Should phases be added before they're rounded?** Each is rounded to 0.01 A first, so a row
    agrees with the phases that it shows, but its neutral can be 0.02 A from the sum of the card's
    own numbers. Three phases of 10.005 A in step give 30.03 A, and three of 10.004 A are `ok` on a
    30 A rating.
@@ -34,6 +30,8 @@
 4. A rack that lacks any phase reading is reported as incomplete, and never given a neutral value.
 5. A rack is marked as over exactly when its neutral current exceeds its rating.
 6. Every rack of the inventory is in the report once, with the most heavily loaded first.
+7. Giving up on a card changes no other card's rows, and loses no reading already taken. Each rack
+   that wasn't asked is listed once, as incomplete.
 
 ## Other rules
 - Currents are rounded to 0.01 A, both as they're read and before a neutral is compared with its
@@ -49,6 +47,10 @@
 - A card that was sent a request, and hasn't given a response's headers in that time, isn't asked
   again. That rack says `no response in time`, and the later ones say `not asked, because the card
   stopped answering`.
+- A card is given up on when all three of a rack's attempts fail to connect: refused, no route,
+  timed out, an unknown host or a bad certificate. That rack keeps its last reason, and the later
+  ones say at once `not asked, because the card couldn't be reached`. Any other failure of three
+  attempts affects only its own rack, even a TLS handshake that the card drops or rejects.
 - A redirect isn't followed, since the second request would go around the limiter.
 - A card has one request under way at a time, and the survey has at most 128. Each window is taken
   to be 2% longer than the inventory says, in case a card's clock runs slow.

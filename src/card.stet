@@ -20,6 +20,7 @@ pub type Answer = reading(Reading) | failed(reason: Text)
 // A failure of the card as a whole, and not of one rack.
 pub table Outage | reason: Str {
   silent         | "the card stopped answering"
+  unreachable    | "the card couldn't be reached"
 }
 
 pub data Reply {
@@ -85,6 +86,7 @@ fn without_headers(sent: web.SendResult) -> Reply {
 
 table outage_shown_by(sent: web.SendResult) -> Outage? {
   :timed_out => :silent
+  :not_sent(:refused(_) | :timed_out | :untrusted(_)) => :unreachable
   else       => none
 }
 

@@ -1,4 +1,6 @@
+import net
 import time
+import tls
 import ./inventory { RackName }
 
 const one_phase = `{"L1": {"amps": 12.5, "degrees": -30}}`
@@ -47,6 +49,21 @@ test "a phase that isn't a whole measurement is missing, and the others are kept
 test "a passing failure is worth retrying, and leaves the limit unknown" {
   reply = ask_card(each(web.reply(429), web.reply(503, one_phase), :lost(:no_response)))
   expect reply.answer is :failed(_) and reply.is_worth_retrying and reply.cap == :unknown
+}
+
+test "a refusal, a timeout, an unknown host and a bad certificate are failures to connect" {
+  cause = each(
+    web.NotSent.refused(each(net.NotConnected.all)),
+    :timed_out,
+    :untrusted(each(tls.CertificateError.all)),
+  )
+  reply = ask_card(:not_sent(cause))
+  expect reply.outage == :unreachable and reply.is_worth_retrying and reply.cap == :unknown
+}
+
+test "a dropped connection, or a fault on the survey's side, is no outage of the card" {
+  reply = ask_card(each(:lost(:no_response), :not_sent(:peer_closed), :not_sent(:too_many)))
+  expect reply.outage is none and reply.is_worth_retrying
 }
 
 test "a body that was cut off is worth retrying" {

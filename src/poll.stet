@@ -102,7 +102,7 @@ fn read_rack(source: Card, rack: Rack) -> Outcome {
     any card.ask(_, _) returned reply { identical(reply.answer, result.answer) }
   }
 
-  var attempts = 0
+  var attempts = 0, failed_connections = 0
   loop {
     invariant card.ask.calls.size <= attempts < 3
 
@@ -110,8 +110,10 @@ fn read_rack(source: Card, rack: Rack) -> Outcome {
       else return Outcome { answer: :failed("the card is accepting no requests") }
 
     attempts += 1
+    if reply.outage is :unreachable { failed_connections += 1 }
     if not reply.is_worth_retrying or attempts == max_attempts {
-      return Outcome { answer: reply.answer, outage: reply.outage }
+      gives_up = reply.outage is :silent or failed_connections == max_attempts
+      return Outcome { answer: reply.answer, outage: if gives_up { reply.outage } else { none } }
     }
   }
 }
