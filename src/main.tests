@@ -186,6 +186,28 @@ test "a bad inventory is refused before any card is asked" {
   })
 }
 
+test "a name that can't be asked for is refused before any card is asked" {
+  name = each("..", "%2e%2e", "..;1", "%00")
+  cards: List<Text> = each(
+    [card_json("east", [name])],
+    [card_json("east", ["balanced", name])],
+    [card_json("east", ["balanced"]), card_json("west", [name])],
+  )
+  with_inventory(cards, () => {
+    run = run_command("racks.json")
+    expect run.exit_code == 2 and run.stdout == "" and Peers.requests == 0
+    expect run.stderr.contains("name")
+  })
+}
+
+test "an odd name that can be asked for is still polled" {
+  names: List<Str> = ["50%", "a;b", "...", "a%2eb", "%2f", "~~a"]
+  with_inventory([card_json("east", names)], () => {
+    run = run_command("racks.json")
+    expect run.exit_code == 3 and run.stdout.contains("6 racks") and Peers.requests == 6
+  })
+}
+
 test "the inventory has to be named, and to exist" {
   with_inventory([], () => { expect run_command(each("", "other.json")).exit_code == 2 })
 }
