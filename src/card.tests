@@ -190,10 +190,39 @@ fn name_as_received(rack: Str) -> Text? {
   segment.percent_decode() else panic("the name is properly escaped")
 }
 
-test "a card is never asked for another name than the rack's" (rack: RackName) {
-  match name_as_received(rack) {
-    some(name) => expect name == rack
-    none => expect web.path_safe(rack) != rack
+test "a card is asked for each rack, by just the rack's name" (rack: RackName) {
+  expect name_as_received(rack) == rack
+}
+
+const name_pieces: List<Text> = [
+  "",
+  "A",
+  " ",
+  "\t",
+  "\x00",
+  ".",
+  ";",
+  "/",
+  `\`,
+  "%",
+  "%2e",
+  "%2F",
+  "%5c",
+  "%25",
+  "%00",
+  "%C0",
+  "~~",
+]
+
+test "a name is allowed exactly if it can be asked for, and isn't blank or split by a slash" {
+  for first in name_pieces {
+    for second in name_pieces {
+      for third in name_pieces {
+        name = first + second + third
+        is_usable = name_as_received(name) == name and not name.is_blank() and not name.has('/')
+        expect (name, RackName.of(name) is not none) == (name, is_usable)
+      }
+    }
   }
 }
 
