@@ -72,7 +72,7 @@
   answer counts as broken off if it gives no length and closes without ending TLS properly.
 - An inventory is refused if it has no racks, an unknown key, two racks of one name, or two cards
   with the same host and port. A window is at most 24 hours. A rating is above 0 A and at most
-  1,000,000 A, in hundredths. A rack's name can't be blank, `.` or `..`, or have a slash.
-- A rack whose name a server might decode as another path, such as `%2e`, `..;1` or one with a NUL,
-  isn't asked for, though it uses up three of its card's windows. Its row is incomplete and says
-  why.
+  1,000,000 A, in hundredths.
+- It's also refused if a rack's name is blank, has a slash, or can't be asked for because a server
+  might decode it as another path, as with `.`, `..`, `%2e%2e`, `..;1` and `%00`. Names such as
+  `50%`, `a;b`, `...` and `%2f` are allowed.

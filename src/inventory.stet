@@ -8,10 +8,11 @@ import web
 import ./limiter
 import ./phasor
 
-// A rack's name is also one segment of a path on its card.
+// A rack's name is also one segment of a path on its card. `object_path` refuses just the names
+// that the HTTP client won't send, where `path_safe` would also rule out some that it does.
 pub type RackName = Text
-  where not it.is_blank() and not it.contains("/") and it != "." and it != "..",
-    "can't be blank, . or .., or have a slash"
+  where not it.is_blank() and not it.contains("/") and web.object_path("/", it) is not none,
+    "can't be blank, have a slash, or look like another path to a card, as .., %2e and %00 do"
 
 pub type Rating = phasor.Amps where 0 < it <= 1_000_000
 
