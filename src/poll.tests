@@ -356,6 +356,18 @@ test "a card that's reached in any of a rack's attempts is still asked for its n
   expect got.answers[0] is :failed(_) and got.answers[1] == expected(1)
 }
 
+test "a row says plainly that a connection timed out" {
+  got = run([Script { limit: 4, seconds: 1, racks: 1, dials: List.filled(3, Dial.ignored) }])
+  expect got.answers == [:failed("not sent, because the connection timed out")]
+}
+
+test "a row says plainly that a redirect's body stalled" {
+  stalling = Mixture { status: :moved, body: each(:stalled, :trickling) }
+  got = run([Script { limit: 4, seconds: 1, racks: 2, behaviors: [:respond(stalling)] }])
+  expect got.answers
+    == [:failed("the card's answer broke off"), :failed("the card is accepting no requests")]
+}
+
 test "connecting is given 5 s" {
   got = run([Script { limit: 4, seconds: 1, racks: 1, dials: [:ignored] }])
   expect got.answers == [expected(0)] and got.arrival_seconds(0) == [7]
