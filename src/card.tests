@@ -66,6 +66,33 @@ test "a dropped connection, or a fault on the survey's side, is no outage of the
   expect reply.outage is none and reply.is_worth_retrying
 }
 
+// The causes that are left out need a proxy, a token, a pinned certificate, a rate or a grant.
+fn each_cause_of_not_sending() -> web.NotSent {
+  each(
+    :denied,
+    :refused(each(net.NotConnected.all)),
+    :timed_out,
+    :untrusted(each(tls.CertificateError.all)),
+    :tls_mismatch,
+    :tls_unavailable,
+    :peer_closed,
+    :too_many,
+    :needs_client_certificate,
+  )
+}
+
+test "no reason names one of the HTTP library's settings" (cut: web.Truncation) {
+  sent: web.SendResult = each(
+    :not_sent(each_cause_of_not_sending()),
+    :truncated(307, cut),
+    :too_large(307, each(web.TooLarge.all)),
+    :lost(each(:no_response, :bad_headers)),
+    :timed_out,
+  )
+  :failed(reason) = ask_card(sent).answer else panic("there's no reading")
+  for mark in ["_", "Network.", "Request.", "by default"] { expect not reason.contains(mark) }
+}
+
 test "a body that was cut off is worth retrying" {
   reply = ask_card(web.reply(200, one_phase[..20]))
   expect reply.answer == :failed("the card's answer isn't JSON") and reply.is_worth_retrying
