@@ -12,6 +12,8 @@ const connect_timeout = 5s
 // A card that asks for a longer wait is given up on, so that it can't hold up the whole report.
 const longest_pause = 5m
 
+const broke_off = "the card's answer broke off"
+
 // A phase is none if the card left it out, or gave something that can't be a measurement.
 pub data Reading { l1: Phase?, l2: Phase?, l3: Phase? }
 
@@ -64,7 +66,7 @@ pub fn ask(site: web.Site, rack: Str) -> Reply {
 
   body = read_body(edit call) catch _ {
     reply = interpret(call.response, Clock.now())
-    return Reply { ..reply, answer: :failed("the card's answer broke off") }
+    return Reply { ..reply, answer: :failed(broke_off) }
   }
 
   interpret(web.Response { ..call.response, body }, Clock.now())
@@ -76,11 +78,21 @@ pub fn ask(site: web.Site, rack: Str) -> Reply {
 fn without_headers(sent: web.SendResult) -> Reply {
   may_ask_again = sent is :not_sent(_) | :invalid(_) | :lost(_)
   Reply {
-    answer: :failed(sent.describe()),
+    answer: :failed(reason_for(sent)),
     is_worth_retrying: may_ask_again,
     cap: if may_ask_again { :unknown } else { :announced(0) },
     pause: 0s,
     outage: outage_shown_by(sent),
+  }
+}
+
+// The client's own words are kept, except where they name settings that a user can't change.
+fn reason_for(sent: web.SendResult) -> Text {
+  match sent {
+    :not_sent(:timed_out) => "not sent, because the connection timed out"
+    :truncated(_, :timed_out | :stalled | :out_of_time | :unmarked_end) => broke_off
+    :too_large(status, _) => "responded with {status}, but its answer is too large"
+    else => sent.describe()
   }
 }
 
