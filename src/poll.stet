@@ -78,8 +78,43 @@ fn poll_cards(cards: [Card]) -> List<Answer> {
 fn poll_card(source: Card) -> List<Answer> {
   claim if succeeds { result.size == source.racks.size }
 
+  // The racks are read in order, until the card is given up on, and no longer.
+  claim before read_rack(asked, rack) {
+    asked.address == source.address
+      and source.racks.get(read_rack.calls.size) == rack
+      and every read_rack(_, _) returned earlier { earlier.outage is none }
+  }
+
+  claim if succeeds and read_rack.calls.size < source.racks.size {
+    any read_rack(_, _) returned outcome { outcome.outage is not none }
+  }
+
+  // Giving up loses no answer, and a rack that wasn't asked has no reading.
+  claim if succeeds {
+    every i, answer in result {
+      if i < read_rack.calls.size {
+        identical(read_rack.calls[i].result?.answer, answer)
+      } else {
+        answer is :failed(_)
+      }
+    }
+  }
+
   var answers = List<Answer>(), outage: Outage? = none
-  for rack in source.racks {
+  for at, rack in source.racks {
+    invariant answers.size == at and read_rack.calls.size <= at
+    invariant if outage is none {
+      read_rack.calls.size == at
+        and every read_rack(_, _) returned outcome { outcome.outage is none }
+    } else {
+      any read_rack(_, _) returned outcome { outcome.outage is not none }
+    }
+
+    invariant every i in read_rack.calls.size..at { answers[i] is :failed(_) }
+    invariant every i in 0..read_rack.calls.size {
+      identical(read_rack.calls[i].result?.answer, answers[i])
+    }
+
     if outage is some(cause) {
       answers.push(:failed("not asked, because {cause.reason}"))
       continue
@@ -102,9 +137,22 @@ fn read_rack(source: Card, rack: Rack) -> Outcome {
     any card.ask(_, _) returned reply { identical(reply.answer, result.answer) }
   }
 
+  // A card is given up on exactly when it gives no response, or three attempts all fail to connect.
+  claim if succeeds {
+    (result.outage is :silent) == any card.ask(_, _) returned reply { reply.outage is :silent }
+  }
+
+  claim if succeeds {
+    (result.outage is :unreachable)
+      == (card.ask.calls.size == 3
+        and every card.ask(_, _) returned reply { reply.outage is :unreachable })
+  }
+
   var attempts = 0, failed_connections = 0
   loop {
-    invariant card.ask.calls.size <= attempts < 3
+    invariant card.ask.calls.size == attempts < 3 and failed_connections <= attempts
+    invariant (failed_connections == attempts)
+      == every card.ask(_, _) returned reply { reply.outage is :unreachable }
 
     reply = ask_in_turn(source, rack)
       else return Outcome { answer: :failed("the card is accepting no requests") }
