@@ -465,6 +465,13 @@ test "more cards than connections are all read, 128 at a time" {
   expect arrivals.map(now => arrivals.count(at => at <= now < at + 1500)).max() == 128
 }
 
+test "frozen cards that hold every connection change no other card's answers" {
+  frozen = List.filled(128, Script { limit: 1, seconds: 1, racks: 2, behaviors: [:hang] })
+  got = run(frozen + [Script { limit: 1, seconds: 2, racks: 2 }])
+  expect got.answers[256..] == [expected(256), expected(257)]
+  expect got.arrival_seconds(128) == [31, 33]
+}
+
 test "whatever a response says, the card is asked just as often as it allows" (mixture: Mixture) {
   script = Script { limit: 6, seconds: 1, racks: 3, behaviors: List.filled(2, :respond(mixture)) }
   expect run([script]).arrivals_ms[0].size == modeled(script, first_rack: 0).requests
