@@ -1,26 +1,9 @@
 # Notes
 
 ## Open questions
-1. **Should the survey see harmonics?** SPEC.md names harmonic-heavy loads, but defines the neutral
-   current as the sum of three phasors. Triplen harmonics add up in the neutral, and that sum can't
-   show them, so a balanced rack with heavy harmonics reads near 0 A and is marked `ok`. The program
-   follows the formula, and every report says that harmonics are left out. To include them, cards
-   would have to report a phasor for each harmonic.
-2. **What do the cards speak?** SPEC.md gives no protocol and no inventory format, so README.md
-   defines both. A rack's strips have one card, and a card may serve several racks.
-3. **How does a busy card make its lower limit known?** We take it that a card announces the limit
-   in a response before it enforces it, and always accepts one request in a window unless it has
-   announced 0. No client could obey a limit that it hasn't been told. A limit of 0 or a Retry-After
-   is missed if it's in headers that break off or are malformed, or if its value can't be read. The
-   alternative is to give up on such a card, at the cost of its unread racks.
-4. **Should limits hold across surveys and host names?** They're counted for one run, by host and
-   port. A card gets twice its limit if two surveys run at once, or if it's listed both by name and
-   by IP address. A new survey also doesn't know of a pause or a limit of 0 that the last one was
-   given. Closing these would take a state file with a lock, and an id for each card.
-5. **Should phases be added before they're rounded?** Each is rounded to 0.01 A first, so a row
-   agrees with the phases that it shows, but its neutral can be 0.02 A from the sum of the card's
-   own numbers. Three phases of 10.005 A in step give 30.03 A, and three of 10.004 A are `ok` on a
-   30 A rating.
+1. **Should a date in a joined Retry-After count?** Only its whole numbers do. So if a proxy joins a
+   date to another value, or to a second date, the card may be asked before that date. The same goes
+   for a fraction, as in `1, 2.5`. Each would count if it stood alone.
 
 ## Rules that must always hold
 1. No card reads more requests in a window than its own limit, which is lower while it's busy. That
@@ -34,8 +17,8 @@
    that wasn't asked is listed once, as incomplete.
 
 ## Other rules
-- Currents are rounded to 0.01 A, both as they're read and before a neutral is compared with its
-  rating. A neutral that equals its rating is `ok`, and a neutral of 0 A has the angle 0°.
+- A neutral is rounded to 0.01 A before it's compared with its rating. One that equals its rating is
+  `ok`, and a neutral of 0 A has the angle 0°.
 - LOAD is rounded up to 0.1%. Racks with the same LOAD keep the inventory's order.
 - A phase counts as missing unless it has a finite angle and a magnitude from 0 to 1,000,000 A. The
   card isn't asked again for it.
@@ -45,12 +28,15 @@
 - An attempt has 30 s in all, of which connecting may take 5 s, and a TLS handshake another 10 s. A
   body that hasn't ended by then counts as broken off.
 - A card that was sent a request, and hasn't given a response's headers in that time, isn't asked
-  again. That rack says `no response in time`, and the later ones say `not asked, because the card
-  stopped answering`.
+  again. That rack says `no response in time`, and the later ones say
+  `not asked, because the card stopped answering`.
 - A card is given up on when all three of a rack's attempts fail to connect: refused, no route,
   timed out, an unknown host or a bad certificate. That rack keeps its last reason, and the later
   ones say at once `not asked, because the card couldn't be reached`. Any other failure of three
   attempts affects only its own rack, even a TLS handshake that the card drops or rejects.
+- A row's reason names no setting of the HTTP library. A connection that times out says
+  `not sent, because the connection timed out`, and a redirect whose body stalls says
+  `the card's answer broke off`.
 - A redirect isn't followed, since the second request would go around the limiter.
 - A card has one request under way at a time, and the survey has at most 128. Each window is taken
   to be 2% longer than the inventory says, in case a card's clock runs slow.
