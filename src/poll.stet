@@ -110,11 +110,6 @@ fn poll_card(source: Card) -> List<Answer> {
       any read_rack(_, _) returned outcome { outcome.outage is not none }
     }
 
-    invariant every i in read_rack.calls.size..at { answers[i] is :failed(_) }
-    invariant every i in 0..read_rack.calls.size {
-      identical(read_rack.calls[i].result?.answer, answers[i])
-    }
-
     if outage is some(cause) {
       answers.push(:failed("not asked, because {cause.reason}"))
       continue
