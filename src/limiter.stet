@@ -44,7 +44,7 @@ fn Limit.padded(self) -> rate_limit.WindowLimit {
 }
 
 // An earlier survey may just have used up the card's allowance. So a new limiter acts as if a
-// request had just ended with no response, which leaves the card alone for a whole window.
+// request had just ended with the limit unknown, which leaves the card alone for a whole window.
 pub fn Limiter.new(limit: Limit, now: MonotonicTime) -> Limiter {
   claim result.limit == limit and result.allowance == 1 and result.counted == [now]
 
