@@ -1,27 +1,43 @@
 # Notes
 
 ## Open questions
-1. **Should a date in a joined Retry-After count?** Only its whole numbers do. So if a proxy joins a
-   date to another value, or to a second date, the card may be asked before that date. The same goes
-   for a fraction, as in `1, 2.5`. Each would count if it stood alone.
+1. **How do two suspects with the same share of WORST rank?** They keep the inventory's order, as
+   other ties do, even if the later one has the higher LOAD. So do two suspects with `?`.
+2. **Should a bad THD spoil a good list on the same phase?** It doesn't: the list comes first, so
+   the THD isn't looked at.
+3. **Should an answer with `"thd_percent": NaN`, or with a key twice in one object, be read?** It
+   counts as not being JSON, wherever the fault is. So the rack is tried again and ends up
+   incomplete, and not suspect.
 
 ## Rules that must always hold
 1. No card reads more requests in a window than its own limit, which is lower while it's busy. That
    holds even if it freezes and then reads all that's waiting.
-2. A neutral current is never larger than the sum of the rack's three phase magnitudes.
+2. Neither NEUTRAL nor WORST is larger than the sum of L1 to L3 as shown. FUNDAMENTAL is no larger
+   than the sum of the three fundamentals.
 3. Every angle is at least 0° and less than 360°.
 4. A rack that lacks any phase reading is reported as incomplete, and never given a neutral value.
-5. A rack is marked as over exactly when its neutral current exceeds its rating.
-6. Every rack of the inventory is in the report once, with the most heavily loaded first.
+5. A rack is marked as over exactly when its NEUTRAL exceeds its rating.
+6. Every rack of the inventory is in the report once: those that are over, then suspect, ok and
+   incomplete. Suspects go by WORST's share of the rating, with `?` first, and the others by LOAD.
 7. Giving up on a card changes no other card's rows, and loses no reading already taken. Each rack
    that wasn't asked is listed once, as incomplete.
+8. A rack is never `ok` if the harmonics given or assumed could put its neutral over its rating, or
+   are unreadable.
+9. Harmonics never make NEUTRAL less than FUNDAMENTAL, or a complete rack incomplete.
 
 ## Other rules
-- A neutral is rounded to 0.01 A before it's compared with its rating. One that equals its rating is
-  `ok`, and a neutral of 0 A has the angle 0°.
-- LOAD is rounded up to 0.1%. Racks with the same LOAD keep the inventory's order.
+- Readings and phasor sums are rounded to the nearest 0.01 A, and a sum of 0 A has the angle 0°.
+  Each RSS, and each current from a THD, is rounded up to 0.01 A before it's used.
+- A NEUTRAL that equals its rating isn't over, and a WORST that equals it isn't suspect.
+- LOAD, and WORST's share of the rating, are rounded up to 0.1%. Ties keep the inventory's order.
 - A phase counts as missing unless it has a finite angle and a magnitude from 0 to 1,000,000 A. The
   card isn't asked again for it.
+- An empty list of harmonics is readable, and means 0 A. An order may be written as `3.0`. A list is
+  unreadable if any entry is, including a null one.
+- A card's THD has to be from 0 to 500 before it's rounded, half up. So 500.04 and -0.04 are
+  unreadable. A null `assumed_thd_percent` counts as absent.
+- The phases of an incomplete rack are shown with their harmonics too, given or assumed, but its row
+  doesn't say where they came from.
 - A rack gets up to three attempts. It's tried again after a failed or dropped connection, a 408,
   429 or 5xx, or a 200 whose body breaks off or isn't JSON. If none gives a reading, its row is
   incomplete and says why.
