@@ -3,7 +3,7 @@ import json
 import time
 import web
 import ./limiter { Cap }
-import ./phasor { Phase }
+import ./phasor { Sinusoid }
 
 // This is for a whole attempt, including the time that it takes to connect.
 const timeout = 30s
@@ -15,7 +15,7 @@ const longest_pause = 5m
 const broke_off = "the card's answer broke off"
 
 // A phase is none if the card left it out, or gave something that can't be a measurement.
-pub data Reading { l1: Phase?, l2: Phase?, l3: Phase? }
+pub data Reading { l1: Sinusoid?, l2: Sinusoid?, l3: Sinusoid? }
 
 pub type Answer = reading(Reading) | failed(reason: Text)
 
@@ -181,8 +181,8 @@ fn answer_in(response: web.Response) -> Answer {
   })
 }
 
-fn phase_in(node: json.Node) -> Phase? {
-  Phase.measured(try node.at("amps").as_float(), try node.at("degrees").as_float())
+fn phase_in(node: json.Node) -> Sinusoid? {
+  Sinusoid.measured(try node.at("amps").as_float(), try node.at("degrees").as_float())
 }
 
 // A date in a Retry-After is by the card's clock, which may be far from ours.

@@ -20,9 +20,9 @@ fn cap_after(status: u16, limit: Str) -> Cap {
 test "each phase is read under its own name, with its angle normalized" {
   body = `{"L3": {"amps": 3, "degrees": 480}, "L1": {"amps": 1, "degrees": 0}, "L2": {"amps": 2.004, "degrees": -120}}`
   reading = Reading {
-    l1: Phase { amps: 1, angle: 0.0 },
-    l2: Phase { amps: 2, angle: 240.0 },
-    l3: Phase { amps: 3, angle: 120.0 },
+    l1: Sinusoid { amps: 1, angle: 0.0 },
+    l2: Sinusoid { amps: 2, angle: 240.0 },
+    l3: Sinusoid { amps: 3, angle: 120.0 },
   }
 
   expect ask_card(web.reply(200, body))
@@ -43,7 +43,7 @@ test "a phase that isn't a whole measurement is missing, and the others are kept
   )
   body = `{"L1": {"amps": 12.5, "degrees": -30}, "L2": ` + l2 + "\}"
   expect ask_card(web.reply(200, body)).answer
-    == :reading(Reading { l1: Phase { amps: 12.5, angle: 330.0 }, l2: none, l3: none })
+    == :reading(Reading { l1: Sinusoid { amps: 12.5, angle: 330.0 }, l2: none, l3: none })
 }
 
 test "a passing failure is worth retrying, and leaves the limit unknown" {

@@ -1,17 +1,18 @@
-// Currents as phasors, and the neutral current that three phases add up to.
+// Currents as phasors, and what three of one frequency add up to.
 
 // Magnitudes are exact hundredths of an amp, so that the rounding of floats can't push a neutral
 // that equals its rating over it.
 pub type Amps = Decimal(2)
 
 // The upper bound is far beyond any rack. It only keeps the floats accurate to well within 0.01 A.
-pub type PhaseAmps = Amps where 0 <= it <= 1_000_000
-pub type NeutralAmps = Amps where 0 <= it <= 3_000_000
+pub type MeasuredAmps = Amps where 0 <= it <= 1_000_000
+pub type SumAmps = Amps where 0 <= it <= 3_000_000
 
 pub type Degrees = F64 where 0.0 <= it < 360.0
 
-pub data Phase { amps: PhaseAmps, angle: Degrees }
-pub data Neutral { amps: NeutralAmps, angle: Degrees }
+// A current at one frequency: a phase's fundamental, or one of its harmonics.
+pub data Sinusoid { amps: MeasuredAmps, angle: Degrees }
+pub data Sum { amps: SumAmps, angle: Degrees }
 
 data Phasor { real: F64, imaginary: F64 }
 Phasor is vector
@@ -26,26 +27,28 @@ fn normalize(degrees: F64) -> F64 {
 }
 
 // Returns none unless the numbers could be a measurement.
-pub fn Phase.measured(amps: F64, degrees: F64) -> Phase? {
+pub fn Sinusoid.measured(amps: F64, degrees: F64) -> Sinusoid? {
   if amps < 0.0 or not degrees.is_finite() { return none }
-  magnitude = try PhaseAmps.of(try Amps.from_float(amps, :half_up))
-  Phase { amps: magnitude, angle: normalize(degrees) }
+  magnitude = try MeasuredAmps.of(try Amps.from_float(amps, :half_up))
+  Sinusoid { amps: magnitude, angle: normalize(degrees) }
 }
 
 // The phasor is in hundredths of an amp.
-fn Phase.phasor(self) -> Phasor {
+fn Sinusoid.phasor(self) -> Phasor {
   radians = @angle.to_radians()
   Phasor { real: radians.cos(), imaginary: radians.sin() } * F64(@amps.units)
 }
 
-pub fn neutral(l1: Phase, l2: Phase, l3: Phase) -> Neutral {
+pub fn sum(l1: Sinusoid, l2: Sinusoid, l3: Sinusoid) -> Sum {
   claim result.amps <= l1.amps + l2.amps + l3.amps
 
-  sum = l1.phasor() + l2.phasor() + l3.phasor()
-  hundredths = sum.real.hypot(sum.imaginary).round().to_int(0, (l1.amps + l2.amps + l3.amps).units)
+  total = l1.phasor() + l2.phasor() + l3.phasor()
+  hundredths = total.real.hypot(total.imaginary)
+      .round()
+      .to_int(0, (l1.amps + l2.amps + l3.amps).units)
     else panic("a sum of phasors is no longer than the phasors laid end to end")
 
   // When the phases cancel, the direction of what's left is only rounding noise.
-  angle = if hundredths == 0 { 0.0 } else { sum.imaginary.atan2(sum.real).to_degrees() }
-  Neutral { amps: Amps.units(hundredths), angle: normalize(angle) }
+  angle = if hundredths == 0 { 0.0 } else { total.imaginary.atan2(total.real).to_degrees() }
+  Sum { amps: Amps.units(hundredths), angle: normalize(angle) }
 }

@@ -8,7 +8,7 @@ import system
 import test_peers { Step, with_peers }
 import time
 import web
-import ./phasor { Phase }
+import ./phasor { Sinusoid }
 
 with fake_net, Http = client.new_pool(quiet: true)
 
@@ -92,8 +92,12 @@ fn phases_json(rack: Str, has_l2: Bool = true) -> Text {
 }
 
 fn expected(rack: Int, has_l2: Bool = true) -> Answer {
-  l2 = if has_l2 { Phase.measured(0.0, 240.0) } else { none }
-  :reading(card.Reading { l1: Phase.measured(F64(rack), 0.0), l2, l3: Phase.measured(0.0, 120.0) })
+  l2 = if has_l2 { Sinusoid.measured(0.0, 240.0) } else { none }
+  :reading(card.Reading {
+    l1: Sinusoid.measured(F64(rack), 0.0),
+    l2,
+    l3: Sinusoid.measured(0.0, 120.0),
+  })
 }
 
 // The connection is left open, as a card that supports keep-alive would leave it.

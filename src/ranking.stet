@@ -1,7 +1,7 @@
 // Judges each rack's neutral against its rating, and ranks the racks.
 import ./card { Answer }
 import ./inventory { Rack }
-import ./phasor { Neutral }
+import ./phasor { Sum }
 import ./poll { Polled }
 
 pub type Status = over | ok | incomplete
@@ -9,7 +9,7 @@ pub type Status = over | ok | incomplete
 pub type Finding {
   pub readonly rack: Rack,
   pub readonly answer: Answer,
-  pub readonly neutral: Neutral?,
+  pub readonly neutral: Sum?,
 }
   claim (@neutral is not none) == has_every_phase(@answer)
 
@@ -30,9 +30,9 @@ pub fn assess(polled: Polled) -> Finding {
   Finding { rack: polled.rack, answer: polled.answer, neutral: neutral_of(polled.answer) }
 }
 
-fn neutral_of(answer: Answer) -> Neutral? {
+fn neutral_of(answer: Answer) -> Sum? {
   :reading(reading) = answer else return none
-  phasor.neutral(try reading.l1, try reading.l2, try reading.l3)
+  phasor.sum(try reading.l1, try reading.l2, try reading.l3)
 }
 
 pub fn Finding.status(self) -> Status {

@@ -1,6 +1,6 @@
 // The table that the survey prints.
 import unicode
-import ./phasor { Amps, Degrees, Phase }
+import ./phasor { Amps, Degrees, Sinusoid }
 import ./ranking { Finding, Status }
 
 type Tenths = Decimal(1)
@@ -73,7 +73,7 @@ fn row(rank: Int, finding: Finding) -> List<Text> {
   cells
 }
 
-fn phase_cell(phase: Phase?) -> Text {
+fn phase_cell(phase: Sinusoid?) -> Text {
   phase.map(measured => current(measured.amps, measured.angle)) else "missing"
 }
 

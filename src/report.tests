@@ -8,9 +8,9 @@ fn finding_for(name: Str, answer: Answer) -> Finding {
 
 fn amps_on(l1: F64, l2: F64, l3: F64) -> Reading {
   Reading {
-    l1: Phase.measured(l1, 0.0),
-    l2: Phase.measured(l2, -120.0),
-    l3: Phase.measured(l3, 120.0),
+    l1: Sinusoid.measured(l1, 0.0),
+    l2: Sinusoid.measured(l2, -120.0),
+    l3: Sinusoid.measured(l3, 120.0),
   }
 }
 
