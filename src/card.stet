@@ -2,6 +2,7 @@
 import json
 import time
 import web
+import ./harmonics { Harmonics, Order, Percent, Phase, Spectrum, Thd }
 import ./limiter { Cap }
 import ./phasor { Sinusoid }
 
@@ -15,7 +16,7 @@ const longest_pause = 5m
 const broke_off = "the card's answer broke off"
 
 // A phase is none if the card left it out, or gave something that can't be a measurement.
-pub data Reading { l1: Sinusoid?, l2: Sinusoid?, l3: Sinusoid? }
+pub data Reading { l1: Phase?, l2: Phase?, l3: Phase? }
 
 pub type Answer = reading(Reading) | failed(reason: Text)
 
@@ -181,8 +182,45 @@ fn answer_in(response: web.Response) -> Answer {
   })
 }
 
-fn phase_in(node: json.Node) -> Sinusoid? {
+fn phase_in(node: json.Node) -> Phase? {
+  Phase { fundamental: try sinusoid_in(node), harmonics: harmonics_in(node) }
+}
+
+fn sinusoid_in(node: json.Node) -> Sinusoid? {
   Sinusoid.measured(try node.at("amps").as_float(), try node.at("degrees").as_float())
+}
+
+// Only the first source that a phase has is looked at, so nothing replaces one that's unreadable.
+fn harmonics_in(phase: json.Node) -> Harmonics {
+  list = phase.at("harmonics")
+  if list.has_value() { return :listed(spectrum_in(list) else return :unreadable) }
+
+  thd = phase.at("thd_percent")
+  if thd.has_value() { :thd(thd_in(thd) else return :unreadable) } else { :not_given }
+}
+
+fn spectrum_in(list: json.Node) -> Spectrum? {
+  var spectrum = Spectrum()
+  for entry in try list.as_list() {
+    order = try order_in(entry.at("order"))
+    if spectrum.has(order) { return none }
+    spectrum[order] = try sinusoid_in(entry)
+  }
+
+  spectrum
+}
+
+// `as_int` would refuse 3.0, which is whole.
+fn order_in(node: json.Node) -> Order? {
+  number = try node.as_float()
+  if number != number.floor() { return none }
+  Order.of(try number.to_int())
+}
+
+fn thd_in(node: json.Node) -> Thd? {
+  percent = try node.as_float()
+  if not (0.0 <= percent <= 500.0) { return none }
+  Thd.of(try Percent.from_float(percent, :half_up))
 }
 
 // A date in a Retry-After is by the card's clock, which may be far from ours.

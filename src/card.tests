@@ -20,9 +20,9 @@ fn cap_after(status: u16, limit: Str) -> Cap {
 test "each phase is read under its own name, with its angle normalized" {
   body = `{"L3": {"amps": 3, "degrees": 480}, "L1": {"amps": 1, "degrees": 0}, "L2": {"amps": 2.004, "degrees": -120}}`
   reading = Reading {
-    l1: Sinusoid { amps: 1, angle: 0.0 },
-    l2: Sinusoid { amps: 2, angle: 240.0 },
-    l3: Sinusoid { amps: 3, angle: 120.0 },
+    l1: Phase { fundamental: Sinusoid { amps: 1, angle: 0.0 } },
+    l2: Phase { fundamental: Sinusoid { amps: 2, angle: 240.0 } },
+    l3: Phase { fundamental: Sinusoid { amps: 3, angle: 120.0 } },
   }
 
   expect ask_card(web.reply(200, body))
@@ -42,8 +42,77 @@ test "a phase that isn't a whole measurement is missing, and the others are kept
     `{"amps": 7, "degrees": 1e999}`,
   )
   body = `{"L1": {"amps": 12.5, "degrees": -30}, "L2": ` + l2 + "\}"
-  expect ask_card(web.reply(200, body)).answer
-    == :reading(Reading { l1: Sinusoid { amps: 12.5, angle: 330.0 }, l2: none, l3: none })
+  expect ask_card(web.reply(200, body)).answer == :reading(Reading {
+    l1: Phase { fundamental: Sinusoid { amps: 12.5, angle: 330.0 } },
+    l2: none,
+    l3: none,
+  })
+}
+
+// Reads a phase that has these members beside its fundamental, which they must never spoil.
+fn harmonics_from(members: Str) -> Harmonics {
+  reply = ask_card(web.reply(200, `{"L1": {"amps": 20, "degrees": 0, ` + members + "\}\}"))
+  :reading(Reading { l1: some(phase), .. }) = reply.answer else panic("the phase isn't missing")
+  expect phase.fundamental == Sinusoid { amps: 20, angle: 0.0 } and not reply.is_worth_retrying
+  phase.harmonics
+}
+
+test "a list's amps and degrees are read as a phase's are" {
+  list = `"harmonics": [{"order": 63, "amps": 1.005, "degrees": -90}, {"order": 2.0, "amps": 0, "degrees": 720}]`
+  expect harmonics_from(list) == :listed(Map.of_pairs([
+    (2, Sinusoid { amps: 0, angle: 0.0 }),
+    (63, Sinusoid { amps: 1.01, angle: 270.0 }),
+  ]))
+}
+
+test "a THD is rounded to a tenth of a percent" {
+  (written, percent): (Str, Thd) =
+    each(("0", 0), ("60", 60), ("12.34", 12.3), ("12.35", 12.4), ("5e2", 500))
+  expect harmonics_from(`"thd_percent": ` + written) == :thd(percent)
+}
+
+test "a list comes before a THD, even if it's empty, and null counts as absent" {
+  expect harmonics_from(`"harmonics": [], "thd_percent": ` + each("60", "-1")) == :listed(Map())
+  expect harmonics_from(`"harmonics": null, "thd_percent": 60`) == :thd(60)
+  expect harmonics_from(`"harmonics": null, "thd_percent": null`) == :not_given
+}
+
+test "one bad entry makes a list unreadable, and a THD doesn't replace it" {
+  entry = each(
+    `null`,
+    `3`,
+    `{"amps": 1, "degrees": 0}`,
+    `{"order": 3, "degrees": 0}`,
+    `{"order": 3, "amps": 1}`,
+    `{"order": 1, "amps": 1, "degrees": 0}`,
+    `{"order": 64, "amps": 1, "degrees": 0}`,
+    `{"order": 3.5, "amps": 1, "degrees": 0}`,
+    `{"order": 1e30, "amps": 1, "degrees": 0}`,
+    `{"order": "3", "amps": 1, "degrees": 0}`,
+    `{"order": 5, "amps": 0, "degrees": 0}`,
+    `{"order": 3, "amps": -0.001, "degrees": 0}`,
+    `{"order": 3, "amps": 1000000.01, "degrees": 0}`,
+    `{"order": 3, "amps": 1, "degrees": 1e999}`,
+  )
+  good = `{"order": 5, "amps": 0, "degrees": 0}`
+  entries = each("{good}, {entry}", "{entry}, {good}")
+  expect harmonics_from(`"thd_percent": 60, "harmonics": [` + entries + "]") == :unreadable
+}
+
+test "harmonics that aren't a list are unreadable" {
+  written = each(`{}`, `0`, `false`, `""`, "[".repeat(200) + "]".repeat(200))
+  expect harmonics_from(`"thd_percent": 60, "harmonics": ` + written) == :unreadable
+}
+
+test "a THD that isn't a number from 0 to 500 is unreadable" {
+  written = each("-0.04", "500.04", "1e999", `"60"`, "false", "[60]")
+  expect harmonics_from(`"thd_percent": ` + written) == :unreadable
+}
+
+test "whatever is given as harmonics, the phase is kept and isn't asked for again" (
+  value: json.Sample,
+) {
+  _ = harmonics_from(each(`"harmonics": `, `"thd_percent": `) + value.tree().json())
 }
 
 test "a passing failure is worth retrying, and leaves the limit unknown" {

@@ -8,6 +8,7 @@ import system
 import test_peers { Step, with_peers }
 import time
 import web
+import ./harmonics { Phase }
 import ./phasor { Sinusoid }
 
 with fake_net, Http = client.new_pool(quiet: true)
@@ -91,13 +92,13 @@ fn phases_json(rack: Str, has_l2: Bool = true) -> Text {
   `{"L1": {"amps": ` + rack + `, "degrees": 0}, ` + l2 + `"L3": {"amps": 0, "degrees": 120}}`
 }
 
+fn phase(amps: F64, degrees: F64) -> Phase? {
+  Phase { fundamental: try Sinusoid.measured(amps, degrees) }
+}
+
 fn expected(rack: Int, has_l2: Bool = true) -> Answer {
-  l2 = if has_l2 { Sinusoid.measured(0.0, 240.0) } else { none }
-  :reading(card.Reading {
-    l1: Sinusoid.measured(F64(rack), 0.0),
-    l2,
-    l3: Sinusoid.measured(0.0, 120.0),
-  })
+  l2 = if has_l2 { phase(0.0, 240.0) } else { none }
+  :reading(card.Reading { l1: phase(F64(rack), 0.0), l2, l3: phase(0.0, 120.0) })
 }
 
 // The connection is left open, as a card that supports keep-alive would leave it.

@@ -24,7 +24,7 @@ pub fn assess(polled: Polled) -> Finding {
   claim result.rack == polled.rack and identical(result.answer, polled.answer)
   claim if result.neutral is some(neutral) {
     polled.answer is :reading(card.Reading { l1: some(l1), l2: some(l2), l3: some(l3) })
-      and neutral.amps <= l1.amps + l2.amps + l3.amps
+      and neutral.amps <= l1.fundamental.amps + l2.fundamental.amps + l3.fundamental.amps
   }
 
   Finding { rack: polled.rack, answer: polled.answer, neutral: neutral_of(polled.answer) }
@@ -32,7 +32,7 @@ pub fn assess(polled: Polled) -> Finding {
 
 fn neutral_of(answer: Answer) -> Sum? {
   :reading(reading) = answer else return none
-  phasor.sum(try reading.l1, try reading.l2, try reading.l3)
+  phasor.sum(try reading.l1?.fundamental, try reading.l2?.fundamental, try reading.l3?.fundamental)
 }
 
 pub fn Finding.status(self) -> Status {

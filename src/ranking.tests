@@ -1,10 +1,16 @@
+import ./harmonics { Phase }
 import ./inventory { Rating }
 import ./phasor { Sinusoid, MeasuredAmps }
 
 // A rack whose whole load is on L1, and so returns through the neutral.
 fn single_phase(name: Str, amps: MeasuredAmps, rating: Rating) -> Finding {
-  idle = Sinusoid { amps: 0, angle: 0.0 }
-  reading = card.Reading { l1: Sinusoid { amps, angle: 37.0 }, l2: idle, l3: idle }
+  idle = Phase { fundamental: Sinusoid { amps: 0, angle: 0.0 } }
+  reading = card.Reading {
+    l1: Phase { fundamental: Sinusoid { amps, angle: 37.0 } },
+    l2: idle,
+    l3: idle,
+  }
+
   assess(Polled { rack: Rack { name, rating }, answer: :reading(reading) })
 }
 
@@ -21,7 +27,7 @@ test "a rack is over only when it exceeds its rating" {
 }
 
 test "a rack is incomplete if any phase is missing, however large the others are" {
-  phase = Sinusoid { amps: 500, angle: 0.0 }
+  phase = Phase { fundamental: Sinusoid { amps: 500, angle: 0.0 } }
   whole = card.Reading { l1: phase, l2: phase, l3: phase }
   reading = each(
     card.Reading { ..whole, l1: none },

@@ -1,6 +1,7 @@
 // The table that the survey prints.
 import unicode
-import ./phasor { Amps, Degrees, Sinusoid }
+import ./harmonics { Phase }
+import ./phasor { Amps, Degrees }
 import ./ranking { Finding, Status }
 
 type Tenths = Decimal(1)
@@ -73,8 +74,9 @@ fn row(rank: Int, finding: Finding) -> List<Text> {
   cells
 }
 
-fn phase_cell(phase: Sinusoid?) -> Text {
-  phase.map(measured => current(measured.amps, measured.angle)) else "missing"
+fn phase_cell(phase: Phase?) -> Text {
+  phase.map(measured => current(measured.fundamental.amps, measured.fundamental.angle))
+    else "missing"
 }
 
 fn current(amps: Amps, angle: Degrees) -> Text { "{amps}@{shown_angle(angle)}" }

@@ -1,16 +1,17 @@
 import ./card { Answer, Reading }
 import ./inventory { Rack, RackName }
+import ./phasor { MeasuredAmps, Sinusoid }
 import ./poll { Polled }
 
 fn finding_for(name: Str, answer: Answer) -> Finding {
   ranking.assess(Polled { rack: Rack { name, rating: 20 }, answer })
 }
 
-fn amps_on(l1: F64, l2: F64, l3: F64) -> Reading {
+fn amps_on(l1: MeasuredAmps, l2: MeasuredAmps, l3: MeasuredAmps) -> Reading {
   Reading {
-    l1: Sinusoid.measured(l1, 0.0),
-    l2: Sinusoid.measured(l2, -120.0),
-    l3: Sinusoid.measured(l3, 120.0),
+    l1: Phase { fundamental: Sinusoid { amps: l1, angle: 0.0 } },
+    l2: Phase { fundamental: Sinusoid { amps: l2, angle: 240.0 } },
+    l3: Phase { fundamental: Sinusoid { amps: l3, angle: 120.0 } },
   }
 }
 
