@@ -47,14 +47,14 @@ test "it prints every rack, worst first, and exits with 1 if one is over" {
   with_inventory(cards, () => {
     run = run_command("racks.json")
     expect run.stdout == """
-      RANK  RACK      STATUS        LOAD  RATING    NEUTRAL         L1          L2          L3
-         1  lopsided  OVER        125.0%   20.00  25.00@0.0  30.00@0.0  5.00@240.0  5.00@120.0
-         2  balanced  ok            0.0%   20.00   0.00@0.0   9.00@0.0  9.00@240.0  9.00@120.0
-         -  no-l3     INCOMPLETE       -   20.00          -  30.00@0.0  5.00@240.0     missing
-         -  unknown   INCOMPLETE       -   20.00          -          -           -           -  the card answered with status 404
+      RANK  RACK      STATUS        LOAD  RATING  NEUTRAL  WORST  FUNDAMENTAL         L1          L2          L3
+         1  lopsided  OVER        125.0%   20.00    25.00  25.00    25.00@0.0  30.00@0.0  5.00@240.0  5.00@120.0
+         2  balanced  ok            0.0%   20.00     0.00   0.00     0.00@0.0   9.00@0.0  9.00@240.0  9.00@120.0
+         -  no-l3     INCOMPLETE       -   20.00        -      -            -  30.00@0.0  5.00@240.0     missing
+         -  unknown   INCOMPLETE       -   20.00        -      -            -          -           -           -  the card answered with status 404
 
       4 racks: 1 over, 1 ok, 2 incomplete.
-      Currents are amps@degrees. NEUTRAL is the phasor sum, and leaves out harmonics.
+      Currents are RMS amps, and angles are the fundamental's. WORST is the most that NEUTRAL could be.
 
       """
     expect run.exit_code == 1 and run.stderr == ""
@@ -87,18 +87,18 @@ test "a switched-off card holds up the report for just one rack's attempts" {
     run = scenarios.start_command("racks.json")
     expect run.wait_for_exit(185s) == 3 and run.stderr() == ""
     expect run.stdout() == """
-      RANK  RACK  STATUS      LOAD  RATING  NEUTRAL  L1  L2  L3
-         -  A01   INCOMPLETE     -   20.00        -   -   -   -  not sent, because the connection failed: connection refused
-         -  A02   INCOMPLETE     -   20.00        -   -   -   -  not asked, because the card couldn't be reached
-         -  A03   INCOMPLETE     -   20.00        -   -   -   -  not asked, because the card couldn't be reached
-         -  A04   INCOMPLETE     -   20.00        -   -   -   -  not asked, because the card couldn't be reached
-         -  A05   INCOMPLETE     -   20.00        -   -   -   -  not asked, because the card couldn't be reached
-         -  A06   INCOMPLETE     -   20.00        -   -   -   -  not asked, because the card couldn't be reached
-         -  A07   INCOMPLETE     -   20.00        -   -   -   -  not asked, because the card couldn't be reached
-         -  A08   INCOMPLETE     -   20.00        -   -   -   -  not asked, because the card couldn't be reached
+      RANK  RACK  STATUS      LOAD  RATING  NEUTRAL  WORST  FUNDAMENTAL  L1  L2  L3
+         -  A01   INCOMPLETE     -   20.00        -      -            -   -   -   -  not sent, because the connection failed: connection refused
+         -  A02   INCOMPLETE     -   20.00        -      -            -   -   -   -  not asked, because the card couldn't be reached
+         -  A03   INCOMPLETE     -   20.00        -      -            -   -   -   -  not asked, because the card couldn't be reached
+         -  A04   INCOMPLETE     -   20.00        -      -            -   -   -   -  not asked, because the card couldn't be reached
+         -  A05   INCOMPLETE     -   20.00        -      -            -   -   -   -  not asked, because the card couldn't be reached
+         -  A06   INCOMPLETE     -   20.00        -      -            -   -   -   -  not asked, because the card couldn't be reached
+         -  A07   INCOMPLETE     -   20.00        -      -            -   -   -   -  not asked, because the card couldn't be reached
+         -  A08   INCOMPLETE     -   20.00        -      -            -   -   -   -  not asked, because the card couldn't be reached
 
       8 racks: 0 over, 0 ok, 8 incomplete.
-      Currents are amps@degrees. NEUTRAL is the phasor sum, and leaves out harmonics.
+      Currents are RMS amps, and angles are the fundamental's. WORST is the most that NEUTRAL could be.
 
       """
   })
@@ -114,16 +114,16 @@ test "each switched-off card is given up on by itself" {
   with_inventory(cards, () => {
     run = run_command("racks.json")
     expect run.stdout == """
-      RANK  RACK      STATUS      LOAD  RATING   NEUTRAL        L1          L2          L3
-         1  balanced  ok          0.0%   20.00  0.00@0.0  9.00@0.0  9.00@240.0  9.00@120.0
-         -  A01       INCOMPLETE     -   20.00         -         -           -           -  not sent, because the connection failed: connection refused
-         -  A02       INCOMPLETE     -   20.00         -         -           -           -  not asked, because the card couldn't be reached
-         -  B01       INCOMPLETE     -   20.00         -         -           -           -  not sent, because the connection failed: connection refused
-         -  B02       INCOMPLETE     -   20.00         -         -           -           -  not asked, because the card couldn't be reached
-         -  B03       INCOMPLETE     -   20.00         -         -           -           -  not asked, because the card couldn't be reached
+      RANK  RACK      STATUS      LOAD  RATING  NEUTRAL  WORST  FUNDAMENTAL        L1          L2          L3
+         1  balanced  ok          0.0%   20.00     0.00   0.00     0.00@0.0  9.00@0.0  9.00@240.0  9.00@120.0
+         -  A01       INCOMPLETE     -   20.00        -      -            -         -           -           -  not sent, because the connection failed: connection refused
+         -  A02       INCOMPLETE     -   20.00        -      -            -         -           -           -  not asked, because the card couldn't be reached
+         -  B01       INCOMPLETE     -   20.00        -      -            -         -           -           -  not sent, because the connection failed: connection refused
+         -  B02       INCOMPLETE     -   20.00        -      -            -         -           -           -  not asked, because the card couldn't be reached
+         -  B03       INCOMPLETE     -   20.00        -      -            -         -           -           -  not asked, because the card couldn't be reached
 
       6 racks: 0 over, 1 ok, 5 incomplete.
-      Currents are amps@degrees. NEUTRAL is the phasor sum, and leaves out harmonics.
+      Currents are RMS amps, and angles are the fundamental's. WORST is the most that NEUTRAL could be.
 
       """
     expect run.exit_code == 3 and run.stderr == ""

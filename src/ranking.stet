@@ -1,7 +1,7 @@
 // Judges each rack's neutral against its rating, and ranks the racks.
 import ./card { Answer }
+import ./harmonics { Neutral }
 import ./inventory { Rack }
-import ./phasor { Sum }
 import ./poll { Polled }
 
 pub type Status = over | ok | incomplete
@@ -9,7 +9,7 @@ pub type Status = over | ok | incomplete
 pub type Finding {
   pub readonly rack: Rack,
   pub readonly answer: Answer,
-  pub readonly neutral: Sum?,
+  pub readonly neutral: Neutral?,
 }
   claim (@neutral is not none) == has_every_phase(@answer)
 
@@ -24,15 +24,16 @@ pub fn assess(polled: Polled) -> Finding {
   claim result.rack == polled.rack and identical(result.answer, polled.answer)
   claim if result.neutral is some(neutral) {
     polled.answer is :reading(card.Reading { l1: some(l1), l2: some(l2), l3: some(l3) })
-      and neutral.amps <= l1.fundamental.amps + l2.fundamental.amps + l3.fundamental.amps
+      and neutral.fundamental.amps
+        <= l1.fundamental.amps + l2.fundamental.amps + l3.fundamental.amps
   }
 
   Finding { rack: polled.rack, answer: polled.answer, neutral: neutral_of(polled.answer) }
 }
 
-fn neutral_of(answer: Answer) -> Sum? {
+fn neutral_of(answer: Answer) -> Neutral? {
   :reading(reading) = answer else return none
-  phasor.sum(try reading.l1?.fundamental, try reading.l2?.fundamental, try reading.l3?.fundamental)
+  harmonics.neutral(try reading.l1, try reading.l2, try reading.l3, 0)
 }
 
 pub fn Finding.status(self) -> Status {

@@ -7,7 +7,7 @@ import ./ranking { Finding, Status }
 type Tenths = Decimal(1)
 
 const heading: List<Text> = [
-  "RANK", "RACK", "STATUS", "LOAD", "RATING", "NEUTRAL", "L1", "L2", "L3",
+  "RANK", "RACK", "STATUS", "LOAD", "RATING", "NEUTRAL", "WORST", "FUNDAMENTAL", "L1", "L2", "L3",
 ]
 
 const alignments: List<unicode.Align> = [
@@ -20,9 +20,11 @@ const alignments: List<unicode.Align> = [
   :right,
   :right,
   :right,
+  :right,
+  :right,
 ]
 
-const legend = "Currents are amps@degrees. NEUTRAL is the phasor sum, and leaves out harmonics."
+const legend = "Currents are RMS amps, and angles are the fundamental's. WORST is the most that NEUTRAL could be."
 
 table label(status: Status) -> Str {
   :over       => "OVER"
@@ -34,8 +36,14 @@ table label(status: Status) -> Str {
 spec fn shows(cells: [Text], finding: Finding) -> Bool {
   cells.size >= heading.size and cells[1] == finding.rack.name and match finding.neutral {
     some(neutral) => cells[2] == (if neutral.amps > finding.rack.rating { "OVER" } else { "ok" })
-      and cells[5] == current(neutral.amps, neutral.angle)
-    none => cells[2] == "INCOMPLETE" and cells[3] == "-" and cells[5] == "-"
+      and cells[5] == "{neutral.amps}"
+      and cells[6] == (if neutral.worst is some(worst) { "{worst}" } else { "?" })
+      and cells[7] == current(neutral.fundamental.amps, neutral.fundamental.angle)
+    none => cells[2] == "INCOMPLETE"
+      and cells[3] == "-"
+      and cells[5] == "-"
+      and cells[6] == "-"
+      and cells[7] == "-"
   }
 }
 
@@ -61,7 +69,10 @@ fn row(rank: Int, finding: Finding) -> List<Text> {
     label(finding.status()),
     finding.load().map(load => "{Tenths.units(load)}%") else "-",
     "{finding.rack.rating}",
-    finding.neutral.map(neutral => current(neutral.amps, neutral.angle)) else "-",
+    finding.neutral.map(neutral => "{neutral.amps}") else "-",
+    finding.neutral.map(neutral => neutral.worst.map(worst => "{worst}") else "?") else "-",
+    finding.neutral.map(neutral => current(neutral.fundamental.amps, neutral.fundamental.angle))
+      else "-",
   ]
 
   match finding.answer {
@@ -75,8 +86,7 @@ fn row(rank: Int, finding: Finding) -> List<Text> {
 }
 
 fn phase_cell(phase: Phase?) -> Text {
-  phase.map(measured => current(measured.fundamental.amps, measured.fundamental.angle))
-    else "missing"
+  phase.map(measured => current(measured.rms_amps(0), measured.fundamental.angle)) else "missing"
 }
 
 fn current(amps: Amps, angle: Degrees) -> Text { "{amps}@{shown_angle(angle)}" }

@@ -1,4 +1,5 @@
 import ./card { Answer, Reading }
+import ./harmonics { Harmonics }
 import ./inventory { Rack, RackName }
 import ./phasor { MeasuredAmps, Sinusoid }
 import ./poll { Polled }
@@ -23,16 +24,42 @@ test "the table marks racks that are over, and says what an incomplete one lacks
     finding_for("B2", :failed("it timed out")),
   ]
   expect render(findings) == """
-    RANK  RACK  STATUS        LOAD  RATING      NEUTRAL         L1           L2           L3
-       1  A1    OVER        125.0%   20.00  25.00@240.0   5.00@0.0  30.00@240.0   5.00@120.0
-       2  A2    ok            0.0%   20.00     0.00@0.0  10.00@0.0  10.00@240.0  10.00@120.0
-       -  B1    INCOMPLETE       -   20.00            -  40.00@0.0      missing   1.00@120.0
-       -  B2    INCOMPLETE       -   20.00            -          -            -            -  it timed out
+    RANK  RACK  STATUS        LOAD  RATING  NEUTRAL  WORST  FUNDAMENTAL         L1           L2           L3
+       1  A1    OVER        125.0%   20.00    25.00  25.00  25.00@240.0   5.00@0.0  30.00@240.0   5.00@120.0
+       2  A2    ok            0.0%   20.00     0.00   0.00     0.00@0.0  10.00@0.0  10.00@240.0  10.00@120.0
+       -  B1    INCOMPLETE       -   20.00        -      -            -  40.00@0.0      missing   1.00@120.0
+       -  B2    INCOMPLETE       -   20.00        -      -            -          -            -            -  it timed out
 
     4 racks: 1 over, 1 ok, 2 incomplete.
-    Currents are amps@degrees. NEUTRAL is the phasor sum, and leaves out harmonics.
+    Currents are RMS amps, and angles are the fundamental's. WORST is the most that NEUTRAL could be.
 
     """
+}
+
+// 20 A on each phase.
+fn balanced(l1: Harmonics, l2: Harmonics, l3: Harmonics) -> Reading {
+  Reading {
+    l1: Phase { fundamental: Sinusoid { amps: 20, angle: 0.0 }, harmonics: l1 },
+    l2: Phase { fundamental: Sinusoid { amps: 20, angle: 240.0 }, harmonics: l2 },
+    l3: Phase { fundamental: Sinusoid { amps: 20, angle: 120.0 }, harmonics: l3 },
+  }
+}
+
+const third = Harmonics.listed(Map.of_pairs([(3, Sinusoid { amps: 12, angle: 0.0 })]))
+
+// The cells of a rack's row, from STATUS on.
+fn cells_for(reading: Reading) -> Text {
+  row(1, finding_for("A1", :reading(reading)))[2..].join(" | ")
+}
+
+test "listed harmonics count in NEUTRAL, in LOAD and in each phase, but not in FUNDAMENTAL" {
+  expect cells_for(balanced(third, third, third))
+    == "OVER | 180.0% | 20.00 | 36.00 | 36.00 | 0.00@0.0 | 23.33@0.0 | 23.33@240.0 | 23.33@120.0"
+}
+
+test "an incomplete rack has no neutral values, and its phases still count their harmonics" {
+  expect cells_for(Reading { ..balanced(:thd(60), third, :unreadable), l2: none })
+    == "INCOMPLETE | - | 20.00 | - | - | - | 23.33@0.0 | missing | 20.00@120.0"
 }
 
 test "an angle is never shown as a full turn" {

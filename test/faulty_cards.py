@@ -76,8 +76,8 @@ survey = subprocess.run(
 never_wakes.read_all_waiting()
 
 # Each rack's reason, or its status if it has none.
-rows = [line.split(maxsplit=9) for line in survey.stdout.splitlines()[1:-3]]
-said = {row[1]: row[9] if len(row) > 9 else row[2] for row in rows}
+rows = [line.split(maxsplit=11) for line in survey.stdout.splitlines()[1:-3]]
+said = {row[1]: row[11] if len(row) > 11 else row[2] for row in rows}
 assert survey.returncode == 3 and len(rows) == sum(len(card.racks) for card in cards), survey
 assert [[said[name] for name in card.racks] for card in cards] == [
     ["ok"] * 3,

@@ -57,19 +57,20 @@ def check_report(report, racks):
 
     loads = []
     for row in rows:
-        _, name, status, load, _, neutral = row[:6]
+        _, name, status, load, _, neutral, worst, fundamental = row[:8]
         phases = racks[name]
         if len(phases) < 3:
-            assert (status, load, neutral) == ("INCOMPLETE", "-", "-"), row
-            assert [cell == "missing" for cell in row[6:]] == [p not in phases for p in PHASES], row
+            assert (status, load, neutral, worst, fundamental) == ("INCOMPLETE", *"----"), row
+            assert [cell == "missing" for cell in row[8:]] == [p not in phases for p in PHASES], row
             loads.append(-1)
             continue
 
         total = sum(cmath.rect(p["amps"], math.radians(p["degrees"])) for p in phases.values())
-        amps, degrees = map(float, neutral.split("@"))
+        amps, degrees = map(float, fundamental.split("@"))
+        assert float(neutral) == float(worst) == amps, row
         assert abs(amps - abs(total)) < 0.00501, (row, total)
         assert abs(math.remainder(degrees - math.degrees(cmath.phase(total)), 360)) < 0.0501, row
-        assert all(0 <= float(cell.split("@")[1]) < 360 for cell in row[5:]), row
+        assert all(0 <= float(cell.split("@")[1]) < 360 for cell in row[7:11]), row
         assert status == ("OVER" if amps > 32 else "ok"), row
         loads.append(float(load.removesuffix("%")))
 
