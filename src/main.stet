@@ -23,21 +23,25 @@ data Options {
 
 Options is cli.Cli { inventory as "INVENTORY" }
 
-table Outcome     | exit_code: u8 {
-  all_ok          | 0
-  some_over       | 1
-  bad_inventory   | 2
-  some_incomplete | 3
-  no_report       | 4
+table Outcome   | exit_code: u8 {
+  all_ok        | 0
+  some_over     | 1
+  bad_inventory | 2
+  some_in_doubt | 3
+  no_report     | 4
 }
 
 fn outcome_of(findings: [Finding]) -> Outcome {
   claim (result is :all_ok) == findings.all(finding => finding.status() is :ok)
   claim (result is :some_over) == findings.any(finding => finding.status() is :over)
-  claim result is :all_ok | :some_over | :some_incomplete
+  claim result is :all_ok | :some_over | :some_in_doubt
 
   if findings.any(finding => finding.status() is :over) { return :some_over }
-  if findings.any(finding => finding.status() is :incomplete) { :some_incomplete } else { :all_ok }
+  if findings.any(finding => finding.status() is :suspect | :incomplete) {
+    :some_in_doubt
+  } else {
+    :all_ok
+  }
 }
 
 fn load_cards() -> List<inventory.Card> {

@@ -7,10 +7,26 @@ with scenarios
 // limits are tested in poll.tests.
 shared type Cards { requests: Int = 0 }
 
-table phases_of(rack: Str) -> Str? {
+// 20 A at 0°, 240° and 120°, each with these members as well.
+fn balanced_with(l1: Str, l2: Str, l3: Str) -> Text {
+  `{"L1":{"amps":20,"degrees":0,`
+    + l1
+    + `},"L2":{"amps":20,"degrees":240,`
+    + l2
+    + `},"L3":{"amps":20,"degrees":120,`
+    + l3
+    + "\}\}"
+}
+
+fn with_each_phase(members: Str) -> Text { balanced_with(members, members, members) }
+
+table phases_of(rack: Str) -> Text? {
   "balanced" => `{"L1":{"amps":9,"degrees":0},"L2":{"amps":9,"degrees":-120},"L3":{"amps":9,"degrees":120}}`
   "lopsided" => `{"L1":{"amps":30,"degrees":0},"L2":{"amps":5,"degrees":240},"L3":{"amps":5,"degrees":480}}`
   "no-l3"    => `{"L1":{"amps":30,"degrees":0},"L2":{"amps":5,"degrees":240}}`
+  "third"    => with_each_phase(`"harmonics":[{"order":3,"amps":12,"degrees":0}]`)
+  "thd"      => with_each_phase(`"thd_percent":60`)
+  "garbled"  => with_each_phase(`"thd_percent":"60"`)
   else       => none
 }
 
@@ -53,7 +69,7 @@ test "it prints every rack, worst first, and exits with 1 if one is over" {
          -  no-l3     INCOMPLETE       -   20.00        -      -            -  30.00@0.0  5.00@240.0     missing
          -  unknown   INCOMPLETE       -   20.00        -      -            -          -           -           -  the card answered with status 404
 
-      4 racks: 1 over, 1 ok, 2 incomplete.
+      4 racks: 1 over, 0 suspect, 1 ok, 2 incomplete.
       Currents are RMS amps, and angles are the fundamental's. WORST is the most that NEUTRAL could be.
 
       """
@@ -67,11 +83,23 @@ test "it exits with 0 if every rack is ok" {
   })
 }
 
+test "a suspect gives exit code 3, unless a rack is over, and isn't asked for again" {
+  suspect = each("thd", "garbled")
+  (other, exit_code, summary): (Str, Int, Str) = each(
+    ("balanced", 3, "2 racks: 0 over, 1 suspect, 1 ok, 0 incomplete."),
+    ("third", 1, "2 racks: 1 over, 1 suspect, 0 ok, 0 incomplete."),
+  )
+  with_inventory([card_json("east", [suspect, other])], () => {
+    run = run_command("racks.json")
+    expect run.exit_code == exit_code and run.stdout.contains(summary) and Peers.requests == 2
+  })
+}
+
 test "a card that's down makes only its own racks incomplete, and the exit code 3" {
   with_inventory([card_json("east", ["balanced"]), card_json("west", ["lopsided"])], () => {
     set_peer("west", each(:status(500), :drop))
     run = run_command("racks.json")
-    expect run.stdout.contains("2 racks: 0 over, 1 ok, 1 incomplete.")
+    expect run.stdout.contains("2 racks: 0 over, 0 suspect, 1 ok, 1 incomplete.")
     expect run.exit_code == 3 and run.stderr == ""
   })
 }
@@ -97,7 +125,7 @@ test "a switched-off card holds up the report for just one rack's attempts" {
          -  A07   INCOMPLETE     -   20.00        -      -            -   -   -   -  not asked, because the card couldn't be reached
          -  A08   INCOMPLETE     -   20.00        -      -            -   -   -   -  not asked, because the card couldn't be reached
 
-      8 racks: 0 over, 0 ok, 8 incomplete.
+      8 racks: 0 over, 0 suspect, 0 ok, 8 incomplete.
       Currents are RMS amps, and angles are the fundamental's. WORST is the most that NEUTRAL could be.
 
       """
@@ -122,7 +150,7 @@ test "each switched-off card is given up on by itself" {
          -  B02       INCOMPLETE     -   20.00        -      -            -         -           -           -  not asked, because the card couldn't be reached
          -  B03       INCOMPLETE     -   20.00        -      -            -         -           -           -  not asked, because the card couldn't be reached
 
-      6 racks: 0 over, 1 ok, 5 incomplete.
+      6 racks: 0 over, 0 suspect, 1 ok, 5 incomplete.
       Currents are RMS amps, and angles are the fundamental's. WORST is the most that NEUTRAL could be.
 
       """
@@ -135,13 +163,13 @@ test "a card that announces a limit of 0 costs no rack its row" {
   with_inventory(cards, () => {
     run = run_command("racks.json")
     expect run.stdout.count("the card is accepting no requests") == 2
-    expect run.stdout.contains("3 racks: 1 over, 0 ok, 2 incomplete.")
+    expect run.stdout.contains("3 racks: 1 over, 0 suspect, 0 ok, 2 incomplete.")
     expect run.exit_code == 1 and run.stderr == "" and Peers.requests == 2
   })
 }
 
 test "whatever fails, an overloaded rack is never passed" {
-  with_inventory([card_json("east", ["lopsided"])], () => {
+  with_inventory([card_json("east", [each("lopsided", "third", "thd", "garbled")])], () => {
     run = simulate(() => run_command("racks.json"))
     expect run.exit_code != 0 and not run.stdout.contains("1 ok")
   })

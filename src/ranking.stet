@@ -2,9 +2,11 @@
 import ./card { Answer }
 import ./harmonics { Neutral }
 import ./inventory { Rack }
+import ./phasor { Amps }
 import ./poll { Polled }
 
-pub type Status = over | ok | incomplete
+// The cases are in the order of their rank.
+pub type Status = over | suspect | ok | incomplete
 
 pub type Finding {
   pub readonly rack: Rack,
@@ -39,35 +41,62 @@ fn neutral_of(answer: Answer) -> Neutral? {
 pub fn Finding.status(self) -> Status {
   claim (result is :incomplete) == not has_every_phase(@answer)
   claim (result is :over) == (@neutral is some(neutral) and neutral.amps > @rack.rating)
+  claim (result is :ok)
+    == (@neutral is some(neutral)
+      and neutral.amps <= @rack.rating
+      and neutral.worst is some(worst)
+      and worst <= @rack.rating)
 
   neutral = @neutral else return :incomplete
-  if neutral.amps > @rack.rating { :over } else { :ok }
+  if neutral.amps > @rack.rating { return :over }
+  worst = neutral.worst else return :suspect
+  if worst > @rack.rating { :suspect } else { :ok }
 }
 
-// The neutral current in tenths of a percent of the rating. It's rounded up, so a rack that's over
-// never shows as 100.0%.
+// A current in tenths of a percent of the rating. It's rounded up, so one that's over never shows
+// as 100.0%.
+fn Finding.share(self, amps: Amps) -> Int { (amps.units * 1000).ceil_div(@rack.rating.units) }
+
 pub fn Finding.load(self) -> Int? {
   claim (result is none) == (@status() is :incomplete)
   claim if result is some(load) { load >= 0 and (load > 1000) == (@status() is :over) }
 
-  neutral = try @neutral
-  (neutral.amps.units * 1000).ceil_div(@rack.rating.units)
+  @share(try @neutral?.amps)
+}
+
+fn Finding.worst_load(self) -> Int? { @share(try @neutral?.worst) }
+
+spec fn may_precede(earlier: Finding, later: Finding) -> Bool {
+  match earlier.status() {
+    :over => if later.status() is :over { has_no_less_load(earlier, later) }
+    :suspect => later.status() is not :over
+      and if later.status() is :suspect and earlier.worst_load() is some(worst) {
+        later.worst_load() is some(later_worst) and worst >= later_worst
+      }
+    :ok => later.status() is :ok | :incomplete and has_no_less_load(earlier, later)
+    :incomplete => later.status() is :incomplete
+  }
+}
+
+spec fn has_no_less_load(earlier: Finding, later: Finding) -> Bool {
+  if later.load() is some(later_load) { earlier.load() is some(load) and load >= later_load }
 }
 
 pub spec fn is_ranked(findings: [Finding]) -> Bool {
   every i in 0..findings.size {
-    every j in i..findings.size {
-      if findings[j].load() is some(later) {
-        findings[i].load() is some(earlier) and earlier >= later
-      }
-    }
+    every j in i..findings.size { may_precede(findings[i], findings[j]) }
   }
 }
 
-// Puts the most heavily loaded racks first and the incomplete ones last. Ties keep their order.
+// Of two racks with the same status, the one with the higher urgency comes first.
+fn Finding.urgency(self) -> Int {
+  if @status() is :suspect { @worst_load() else Int.max_value() } else { @load() else 0 }
+}
+
+// Ties keep their order.
 pub fn rank(findings: [Finding]) -> List<Finding> {
   claim is_permutation(result, findings)
   claim is_ranked(result)
 
-  findings.sorted_by(finding => -(finding.load() else -1))
+  findings.sorted_by(finding => (Int(finding.status()), -finding.urgency()))
 }

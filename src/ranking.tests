@@ -1,12 +1,17 @@
-import ./harmonics { Phase }
+import ./harmonics { Harmonics, Phase }
 import ./inventory { Rating }
 import ./phasor { Sinusoid, MeasuredAmps }
 
 // A rack whose whole load is on L1, and so returns through the neutral.
-fn single_phase(name: Str, amps: MeasuredAmps, rating: Rating) -> Finding {
+fn single_phase(
+  name: Str,
+  amps: MeasuredAmps,
+  rating: Rating,
+  harmonics: Harmonics = :not_given,
+) -> Finding {
   idle = Phase { fundamental: Sinusoid { amps: 0, angle: 0.0 } }
   reading = card.Reading {
-    l1: Phase { fundamental: Sinusoid { amps, angle: 37.0 } },
+    l1: Phase { fundamental: Sinusoid { amps, angle: 37.0 }, harmonics },
     l2: idle,
     l3: idle,
   }
@@ -48,6 +53,46 @@ test "racks are ranked by their share of the rating, and ties keep the inventory
   ]
   expect rank(findings).map(finding => finding.rack.name)
     == ["thin wire", "tie B", "tie A", "idle", "silent"]
+}
+
+test "a rack is suspect only when its worst exceeds its rating, or isn't known" {
+  // The worst of 24 A with a THD of 75% is 30 A.
+  expect single_phase("A", 24, 30, :thd(75)).status() == :ok
+  expect single_phase("A", 24, 29.99, :thd(75)).status() == :suspect
+  expect single_phase("A", 24, 24, :thd(75)).load() == 1000
+  expect single_phase("A", 0, 30, :unreadable).status() == :suspect
+}
+
+test "a rack whose fundamental is over is over, whatever its harmonics are" {
+  expect single_phase("A", 30.01, 30, each(:unreadable, :thd(75))).status() == :over
+}
+
+test "suspects come between over and ok, by their worst's share, with the unknown first" {
+  findings = [
+    unanswered("silent"),
+    single_phase("ok, nearly suspect", 24, 30, :thd(75)),
+    single_phase("ok, full", 29, 30),
+    single_phase("worst 125%", 24, 24, :thd(75)),
+    single_phase("worst 260%", 5, 5, :thd(240)),
+    single_phase("worst 150%", 30, 52, :thd(240)),
+    single_phase("unknown", 0, 30, :unreadable),
+    single_phase("just over", 31, 30, :unreadable),
+    single_phase("far over", 60, 30),
+  ]
+  expect rank(findings).map(finding => finding.rack.name) == [
+    "far over", "just over", "unknown", "worst 260%", "worst 150%", "worst 125%", "ok, full",
+    "ok, nearly suspect", "silent",
+  ]
+}
+
+test "suspects that tie keep the inventory's order, whatever their loads are" {
+  // The first two both round up to 125.0%.
+  tied: List<Finding> = each(
+    [single_phase("A", 50, 104.05, :thd(240)), single_phase("B", 80, 80, :thd(75))],
+    [single_phase("A", 1, 30, :unreadable), single_phase("B", 29, 30, :unreadable)],
+  )
+  findings = each(tied, tied.reversed())
+  expect findings.all(finding => finding.status() is :suspect) and rank(findings) == findings
 }
 
 test "the extremes of current and rating fit" {

@@ -1,6 +1,6 @@
 // The table that the survey prints.
 import unicode
-import ./harmonics { Phase }
+import ./harmonics { Neutral, Phase }
 import ./phasor { Amps, Degrees }
 import ./ranking { Finding, Status }
 
@@ -28,14 +28,20 @@ const legend = "Currents are RMS amps, and angles are the fundamental's. WORST i
 
 table label(status: Status) -> Str {
   :over       => "OVER"
+  :suspect    => "SUSPECT"
   :ok         => "ok"
   :incomplete => "INCOMPLETE"
+}
+
+spec fn verdict(neutral: Neutral, rating: Amps) -> Str {
+  if neutral.amps > rating { return "OVER" }
+  if neutral.worst is some(worst) and worst <= rating { "ok" } else { "SUSPECT" }
 }
 
 // The row names the rack, and gives its status. Only a complete rack has a neutral value in it.
 spec fn shows(cells: [Text], finding: Finding) -> Bool {
   cells.size >= heading.size and cells[1] == finding.rack.name and match finding.neutral {
-    some(neutral) => cells[2] == (if neutral.amps > finding.rack.rating { "OVER" } else { "ok" })
+    some(neutral) => cells[2] == verdict(neutral, finding.rack.rating)
       and cells[5] == "{neutral.amps}"
       and cells[6] == (if neutral.worst is some(worst) { "{worst}" } else { "?" })
       and cells[7] == current(neutral.fundamental.amps, neutral.fundamental.angle)
@@ -101,7 +107,9 @@ fn shown_angle(angle: Degrees) -> Tenths {
 
 fn summary(findings: [Finding]) -> Text {
   over = findings.count(finding => finding.status() is :over)
+  suspect = findings.count(finding => finding.status() is :suspect)
   ok = findings.count(finding => finding.status() is :ok)
   incomplete = findings.count(finding => finding.status() is :incomplete)
-  "{findings.size.with_noun("rack", "racks")}: {over} over, {ok} ok, {incomplete} incomplete."
+  racks = findings.size.with_noun("rack", "racks")
+  "{racks}: {over} over, {suspect} suspect, {ok} ok, {incomplete} incomplete."
 }

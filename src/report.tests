@@ -30,7 +30,7 @@ test "the table marks racks that are over, and says what an incomplete one lacks
        -  B1    INCOMPLETE       -   20.00        -      -            -  40.00@0.0      missing   1.00@120.0
        -  B2    INCOMPLETE       -   20.00        -      -            -          -            -            -  it timed out
 
-    4 racks: 1 over, 1 ok, 2 incomplete.
+    4 racks: 1 over, 0 suspect, 1 ok, 2 incomplete.
     Currents are RMS amps, and angles are the fundamental's. WORST is the most that NEUTRAL could be.
 
     """
