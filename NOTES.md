@@ -35,7 +35,8 @@
 - An empty list of harmonics is readable, and means 0 A. An order may be written as `3.0`. A list is
   unreadable if any entry is, including a null one.
 - A card's THD has to be from 0 to 500 before it's rounded, half up. So 500.04 and -0.04 are
-  unreadable. A null `assumed_thd_percent` counts as absent.
+  unreadable. So is one in quotes.
+- A null `assumed_thd_percent` counts as absent. It may be in quotes, as a rating may.
 - The phases of an incomplete rack are shown with their harmonics too, given or assumed, but its row
   doesn't say where they came from.
 - A rack gets up to three attempts. It's tried again after a failed or dropped connection, a 408,

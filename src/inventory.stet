@@ -5,6 +5,7 @@ import settings
 import system { Setting }
 import url
 import web
+import ./harmonics { Thd }
 import ./limiter
 import ./phasor
 
@@ -16,8 +17,12 @@ pub type RackName = Text
 
 pub type Rating = phasor.Amps where 0 < it <= 1_000_000
 
-pub data Rack { name: RackName, rating: Rating }
-pub Rack is Json { rating as "neutral_rating_amps" }
+pub data Rack { name: RackName, rating: Rating, assumed_thd: Thd? = none }
+
+pub Rack is Json {
+  rating as "neutral_rating_amps"
+  assumed_thd as "assumed_thd_percent"
+}
 
 // No two cards have the same `address`, and no two racks have the same name.
 pub data Card { address: Text, site: web.Site, limit: limiter.Limit, racks: List<Rack> }

@@ -1,4 +1,4 @@
-// neutral-survey INVENTORY
+// neutral-survey [--assume-thd PERCENT] INVENTORY
 //
 // Polls the management cards in an inventory, and ranks its racks by the load on their neutrals.
 import cli
@@ -7,6 +7,7 @@ import io
 import settings
 import web
 import ./card
+import ./harmonics { Thd }
 import ./inventory
 import ./poll
 import ./ranking { Finding }
@@ -19,9 +20,12 @@ claim never uses card.ask except [poll.ask_in_turn]
 // Finds the racks whose neutral current is over its rating.
 data Options {
   inventory: cli.File,  // a JSON file that lists the cards, their racks and the neutral ratings
+  assume_thd: Thd = 0,  // the THD of a phase that gives no harmonics, unless its rack has its own
 }
 
-Options is cli.Cli { inventory as "INVENTORY" }
+Options is cli.Cli {
+  inventory as "INVENTORY", assume_thd as "--assume-thd PERCENT"
+}
 
 table Outcome   | exit_code: u8 {
   all_ok        | 0
@@ -51,17 +55,17 @@ fn load_cards() -> List<inventory.Card> {
   listing.checked_cards()
 }
 
-fn ranked_findings(polled: [poll.Polled]) -> List<Finding> {
+fn ranked_findings(polled: [poll.Polled], default_thd: Thd) -> List<Finding> {
   claim is_permutation(result.map(finding => finding.rack), polled.map(entry => entry.rack))
   claim ranking.is_ranked(result)
 
-  findings = polled.map(entry => ranking.assess(entry))
+  findings = polled.map(entry => ranking.assess(entry, default_thd))
   ranked = ranking.rank(findings)
   prove findings.map(finding => finding.rack) == polled.map(entry => entry.rack)
   ranked
 }
 
-fn survey(cards: [inventory.Card]) -> Outcome {
+fn survey(cards: [inventory.Card], default_thd: Thd) -> Outcome {
   // What's printed is one report, which ranks each rack of the inventory once.
   claim if succeeds {
     any report.render(ranked) returned rendered {
@@ -77,25 +81,25 @@ fn survey(cards: [inventory.Card]) -> Outcome {
 
   // The pool is quiet because the report already says why a card didn't answer.
   polled = with web.Http = client.new_pool(quiet: true) { poll.poll(cards) }
-  findings = ranked_findings(polled)
+  findings = ranked_findings(polled, default_thd)
   io.write_stdout(report.render(findings))
   outcome_of(findings)
 }
 
 fn main() -> u8 {
   // The survey is of all the cards that were loaded.
-  claim before survey(surveyed) {
+  claim before survey(surveyed, _) {
     any inventory.Listing.checked_cards(_) returned cards { identical(surveyed, cards) }
   }
 
   claim survey.calls.size <= 1
 
-  _ = cli.read<Options>("neutral-survey") catch e { return cli.report(e) }
+  options = cli.read<Options>("neutral-survey") catch e { return cli.report(e) }
   cards = load_cards() catch e {
     return io.report(Outcome.bad_inventory.exit_code, "neutral-survey: {e}")
   }
 
-  outcome = survey(cards) catch e {
+  outcome = survey(cards, options.assume_thd) catch e {
     return io.report(Outcome.no_report.exit_code, "neutral-survey: no report: {e}")
   }
 

@@ -20,11 +20,17 @@ fn balanced_with(l1: Str, l2: Str, l3: Str) -> Text {
 
 fn with_each_phase(members: Str) -> Text { balanced_with(members, members, members) }
 
+fn fifth_at(degrees: Int) -> Text {
+  `"harmonics":[{"order":5,"amps":12,"degrees":` + "{degrees}\}]"
+}
+
 table phases_of(rack: Str) -> Text? {
   "balanced" => `{"L1":{"amps":9,"degrees":0},"L2":{"amps":9,"degrees":-120},"L3":{"amps":9,"degrees":120}}`
   "lopsided" => `{"L1":{"amps":30,"degrees":0},"L2":{"amps":5,"degrees":240},"L3":{"amps":5,"degrees":480}}`
   "no-l3"    => `{"L1":{"amps":30,"degrees":0},"L2":{"amps":5,"degrees":240}}`
   "third"    => with_each_phase(`"harmonics":[{"order":3,"amps":12,"degrees":0}]`)
+  "fifth"    => balanced_with(fifth_at(0), fifth_at(120), fifth_at(240))
+  "silent"   => with_each_phase(`"harmonics":null`)
   "thd"      => with_each_phase(`"thd_percent":60`)
   "garbled"  => with_each_phase(`"thd_percent":"60"`)
   else       => none
@@ -80,6 +86,85 @@ test "it prints every rack, worst first, and exits with 1 if one is over" {
 test "it exits with 0 if every rack is ok" {
   with_inventory([card_json("east", ["balanced"])], () => {
     expect run_command("racks.json").exit_code == 0
+  })
+}
+
+// Gives the named rack an assumed THD of its own, written just like this.
+fn assuming(card_listing: Str, rack: Str, percent: Str) -> Text {
+  card_listing.replace("\"{rack}\",", "\"{rack}\",\"assumed_thd_percent\":{percent},")
+}
+
+test "harmonics come from a list, a THD or an assumed THD" {
+  east = card_json("east", ["fifth", "silent", "thd", "garbled", "third"])
+    .replace(`"neutral_rating_amps":20`, `"neutral_rating_amps":30`)
+  with_inventory([east], () => {
+    run = run_command("--assume-thd 50 racks.json")
+    expect run.stdout == """
+      RANK  RACK     STATUS     LOAD  RATING  NEUTRAL  WORST  FUNDAMENTAL         L1           L2           L3
+         1  third    OVER     120.0%   30.00    36.00  36.00     0.00@0.0  23.33@0.0  23.33@240.0  23.33@120.0
+         2  garbled  SUSPECT    0.0%   30.00     0.00      ?     0.00@0.0  20.00@0.0  20.00@240.0  20.00@120.0
+         3  thd      SUSPECT    0.0%   30.00     0.00  36.00     0.00@0.0  23.33@0.0  23.33@240.0  23.33@120.0
+         4  fifth    ok         0.0%   30.00     0.00   0.00     0.00@0.0  23.33@0.0  23.33@240.0  23.33@120.0
+         5  silent   ok         0.0%   30.00     0.00  30.00     0.00@0.0  22.37@0.0  22.37@240.0  22.37@120.0
+
+      5 racks: 1 over, 2 suspect, 2 ok, 0 incomplete.
+      Currents are RMS amps, and angles are the fundamental's. WORST is the most that NEUTRAL could be.
+
+      """
+    expect run.exit_code == 1 and run.stderr == ""
+  })
+}
+
+test "a rack's own assumed THD comes before the option's, even if it's 0" {
+  (own, option, worst): (Str, Str, Str) = each(
+    ("0", "--assume-thd 500 ", "0.00"),
+    ("12.5", "--assume-thd 0.1 ", "7.50"),
+    ("500", "", "300.00"),
+    (`"30"`, "", "18.00"),
+    ("null", "--assume-thd 0.1 ", "0.06"),
+    ("null", "", "0.00"),
+  )
+  with_inventory([assuming(card_json("east", ["silent"]), "silent", own)], () => {
+    expect run_command("{option}racks.json").stdout.lines()[1].words().get(6) == worst
+  })
+}
+
+test "an assumed THD gives a rack that can't be reached no values" {
+  off = switched_off_json(1, ["A01", "A02", "A03", "A04"])
+  listing = assuming(assuming(assuming(off, "A01", "0"), "A02", each("12.5", "0.1")), "A03", "500")
+  with_inventory([each(off, listing)], () => {
+    run = run_command(each("", "--assume-thd 30 ", "--assume-thd 500 ") + "racks.json")
+    expect run.stdout == """
+      RANK  RACK  STATUS      LOAD  RATING  NEUTRAL  WORST  FUNDAMENTAL  L1  L2  L3
+         -  A01   INCOMPLETE     -   20.00        -      -            -   -   -   -  not sent, because the connection failed: connection refused
+         -  A02   INCOMPLETE     -   20.00        -      -            -   -   -   -  not asked, because the card couldn't be reached
+         -  A03   INCOMPLETE     -   20.00        -      -            -   -   -   -  not asked, because the card couldn't be reached
+         -  A04   INCOMPLETE     -   20.00        -      -            -   -   -   -  not asked, because the card couldn't be reached
+
+      4 racks: 0 over, 0 suspect, 0 ok, 4 incomplete.
+      Currents are RMS amps, and angles are the fundamental's. WORST is the most that NEUTRAL could be.
+
+      """
+    expect run.exit_code == 3 and run.stderr == ""
+  })
+}
+
+test "a bad --assume-thd is refused before any card is asked, even if no rack would use it" {
+  percent = each("500.1", "12.34", "-1", "-0.04", "nan", "50%", "1e99")
+  with_inventory([assuming(card_json("east", ["silent"]), "silent", "20")], () => {
+    run = run_command("--assume-thd {percent} racks.json")
+    expect run.stderr.contains("--assume-thd")
+    expect run.exit_code == 2 and run.stdout == "" and Peers.requests == 0
+  })
+}
+
+test "a bad assumed_thd_percent is refused before any card is asked" {
+  percent = each("500.1", "12.34", "-1", "1e99", `"x"`, `"501"`, "true", "[30]")
+  east = assuming(assuming(card_json("east", ["thd", "silent"]), "thd", "20"), "silent", percent)
+  with_inventory([east], () => {
+    run = run_command(each("", "--assume-thd 30 ") + "racks.json")
+    expect run.stderr.contains("assumed_thd_percent")
+    expect run.exit_code == 2 and run.stdout == "" and Peers.requests == 0
   })
 }
 

@@ -1,6 +1,6 @@
 // Judges each rack's neutral against its rating, and ranks the racks.
 import ./card { Answer }
-import ./harmonics { Neutral }
+import ./harmonics { Neutral, Thd }
 import ./inventory { Rack }
 import ./phasor { Amps }
 import ./poll { Polled }
@@ -11,6 +11,7 @@ pub type Status = over | suspect | ok | incomplete
 pub type Finding {
   pub readonly rack: Rack,
   pub readonly answer: Answer,
+  pub readonly assumed_thd: Thd,  // for the phases that give no harmonics
   pub readonly neutral: Neutral?,
 }
   claim (@neutral is not none) == has_every_phase(@answer)
@@ -22,7 +23,7 @@ spec fn has_every_phase(answer: Answer) -> Bool {
     and reading.l3 is not none
 }
 
-pub fn assess(polled: Polled) -> Finding {
+pub fn assess(polled: Polled, default_thd: Thd) -> Finding {
   claim result.rack == polled.rack and identical(result.answer, polled.answer)
   claim if result.neutral is some(neutral) {
     polled.answer is :reading(card.Reading { l1: some(l1), l2: some(l2), l3: some(l3) })
@@ -30,12 +31,14 @@ pub fn assess(polled: Polled) -> Finding {
         <= l1.fundamental.amps + l2.fundamental.amps + l3.fundamental.amps
   }
 
-  Finding { rack: polled.rack, answer: polled.answer, neutral: neutral_of(polled.answer) }
+  assumed_thd = polled.rack.assumed_thd else default_thd
+  neutral = neutral_of(polled.answer, assumed_thd)
+  Finding { rack: polled.rack, answer: polled.answer, assumed_thd, neutral }
 }
 
-fn neutral_of(answer: Answer) -> Neutral? {
+fn neutral_of(answer: Answer, assumed_thd: Thd) -> Neutral? {
   :reading(reading) = answer else return none
-  harmonics.neutral(try reading.l1, try reading.l2, try reading.l3, 0)
+  harmonics.neutral(try reading.l1, try reading.l2, try reading.l3, assumed_thd)
 }
 
 pub fn Finding.status(self) -> Status {

@@ -16,11 +16,11 @@ fn single_phase(
     l3: idle,
   }
 
-  assess(Polled { rack: Rack { name, rating }, answer: :reading(reading) })
+  assess(Polled { rack: Rack { name, rating }, answer: :reading(reading) }, 0)
 }
 
 fn unanswered(name: Str) -> Finding {
-  assess(Polled { rack: Rack { name, rating: 32 }, answer: :failed("timed out") })
+  assess(Polled { rack: Rack { name, rating: 32 }, answer: :failed("timed out") }, 0)
 }
 
 test "a rack is over only when it exceeds its rating" {
@@ -39,7 +39,7 @@ test "a rack is incomplete if any phase is missing, however large the others are
     card.Reading { ..whole, l2: none },
     card.Reading { ..whole, l3: none },
   )
-  finding = assess(Polled { rack: Rack { name: "A", rating: 32 }, answer: :reading(reading) })
+  finding = assess(Polled { rack: Rack { name: "A", rating: 32 }, answer: :reading(reading) }, 0)
   expect finding.status() == :incomplete and finding.neutral is none and finding.load() is none
 }
 

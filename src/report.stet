@@ -1,6 +1,6 @@
 // The table that the survey prints.
 import unicode
-import ./harmonics { Neutral, Phase }
+import ./harmonics { Neutral, Phase, Thd }
 import ./phasor { Amps, Degrees }
 import ./ranking { Finding, Status }
 
@@ -83,7 +83,7 @@ fn row(rank: Int, finding: Finding) -> List<Text> {
 
   match finding.answer {
     :reading(reading) => for phase in [reading.l1, reading.l2, reading.l3] {
-      cells.push(phase_cell(phase))
+      cells.push(phase_cell(phase, finding.assumed_thd))
     }
     :failed(reason) => cells.append(["-", "-", "-", reason])
   }
@@ -91,8 +91,9 @@ fn row(rank: Int, finding: Finding) -> List<Text> {
   cells
 }
 
-fn phase_cell(phase: Phase?) -> Text {
-  phase.map(measured => current(measured.rms_amps(0), measured.fundamental.angle)) else "missing"
+fn phase_cell(phase: Phase?, assumed_thd: Thd) -> Text {
+  phase.map(measured => current(measured.rms_amps(assumed_thd), measured.fundamental.angle))
+    else "missing"
 }
 
 fn current(amps: Amps, angle: Degrees) -> Text { "{amps}@{shown_angle(angle)}" }

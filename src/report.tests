@@ -5,7 +5,7 @@ import ./phasor { MeasuredAmps, Sinusoid }
 import ./poll { Polled }
 
 fn finding_for(name: Str, answer: Answer) -> Finding {
-  ranking.assess(Polled { rack: Rack { name, rating: 20 }, answer })
+  ranking.assess(Polled { rack: Rack { name, rating: 20 }, answer }, 0)
 }
 
 fn amps_on(l1: MeasuredAmps, l2: MeasuredAmps, l3: MeasuredAmps) -> Reading {
