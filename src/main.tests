@@ -70,8 +70,8 @@ test "it prints every rack, worst first, and exits with 1 if one is over" {
     run = run_command("racks.json")
     expect run.stdout == """
       RANK  RACK      STATUS        LOAD  RATING  NEUTRAL  WORST  FUNDAMENTAL         L1          L2          L3
-         1  lopsided  OVER        125.0%   20.00    25.00  25.00    25.00@0.0  30.00@0.0  5.00@240.0  5.00@120.0
-         2  balanced  ok            0.0%   20.00     0.00   0.00     0.00@0.0   9.00@0.0  9.00@240.0  9.00@120.0
+         1  lopsided  OVER        125.0%   20.00    25.00  25.00    25.00@0.0  30.00@0.0  5.00@240.0  5.00@120.0  0.0% THD assumed
+         2  balanced  ok            0.0%   20.00     0.00   0.00     0.00@0.0   9.00@0.0  9.00@240.0  9.00@120.0  0.0% THD assumed
          -  no-l3     INCOMPLETE       -   20.00        -      -            -  30.00@0.0  5.00@240.0     missing
          -  unknown   INCOMPLETE       -   20.00        -      -            -          -           -           -  the card answered with status 404
 
@@ -102,10 +102,10 @@ test "harmonics come from a list, a THD or an assumed THD" {
     expect run.stdout == """
       RANK  RACK     STATUS     LOAD  RATING  NEUTRAL  WORST  FUNDAMENTAL         L1           L2           L3
          1  third    OVER     120.0%   30.00    36.00  36.00     0.00@0.0  23.33@0.0  23.33@240.0  23.33@120.0
-         2  garbled  SUSPECT    0.0%   30.00     0.00      ?     0.00@0.0  20.00@0.0  20.00@240.0  20.00@120.0
-         3  thd      SUSPECT    0.0%   30.00     0.00  36.00     0.00@0.0  23.33@0.0  23.33@240.0  23.33@120.0
+         2  garbled  SUSPECT    0.0%   30.00     0.00      ?     0.00@0.0  20.00@0.0  20.00@240.0  20.00@120.0  harmonics can't be read
+         3  thd      SUSPECT    0.0%   30.00     0.00  36.00     0.00@0.0  23.33@0.0  23.33@240.0  23.33@120.0  THD only
          4  fifth    ok         0.0%   30.00     0.00   0.00     0.00@0.0  23.33@0.0  23.33@240.0  23.33@120.0
-         5  silent   ok         0.0%   30.00     0.00  30.00     0.00@0.0  22.37@0.0  22.37@240.0  22.37@120.0
+         5  silent   ok         0.0%   30.00     0.00  30.00     0.00@0.0  22.37@0.0  22.37@240.0  22.37@120.0  50.0% THD assumed
 
       5 racks: 1 over, 2 suspect, 2 ok, 0 incomplete.
       Currents are RMS amps, and angles are the fundamental's. WORST is the most that NEUTRAL could be.
@@ -228,7 +228,7 @@ test "each switched-off card is given up on by itself" {
     run = run_command("racks.json")
     expect run.stdout == """
       RANK  RACK      STATUS      LOAD  RATING  NEUTRAL  WORST  FUNDAMENTAL        L1          L2          L3
-         1  balanced  ok          0.0%   20.00     0.00   0.00     0.00@0.0  9.00@0.0  9.00@240.0  9.00@120.0
+         1  balanced  ok          0.0%   20.00     0.00   0.00     0.00@0.0  9.00@0.0  9.00@240.0  9.00@120.0  0.0% THD assumed
          -  A01       INCOMPLETE     -   20.00        -      -            -         -           -           -  not sent, because the connection failed: connection refused
          -  A02       INCOMPLETE     -   20.00        -      -            -         -           -           -  not asked, because the card couldn't be reached
          -  B01       INCOMPLETE     -   20.00        -      -            -         -           -           -  not sent, because the connection failed: connection refused

@@ -88,7 +88,17 @@ fn row(rank: Int, finding: Finding) -> List<Text> {
     :failed(reason) => cells.append(["-", "-", "-", reason])
   }
 
+  if caveat(finding) is some(words) { cells.push(words) }
   cells
+}
+
+// Says why a complete rack's WORST is a bound and not a measurement.
+fn caveat(finding: Finding) -> Text? {
+  :reading(reading) = finding.answer else return none
+  given = [try reading.l1?.harmonics, try reading.l2?.harmonics, try reading.l3?.harmonics]
+  if given.any(source => source is :unreadable) { return "harmonics can't be read" }
+  if given.any(source => source is :not_given) { return "{finding.assumed_thd}% THD assumed" }
+  if given.any(source => source is :thd(_)) { "THD only" } else { none }
 }
 
 fn phase_cell(phase: Phase?, assumed_thd: Thd) -> Text {

@@ -25,8 +25,8 @@ test "the table marks racks that are over, and says what an incomplete one lacks
   ]
   expect render(findings) == """
     RANK  RACK  STATUS        LOAD  RATING  NEUTRAL  WORST  FUNDAMENTAL         L1           L2           L3
-       1  A1    OVER        125.0%   20.00    25.00  25.00  25.00@240.0   5.00@0.0  30.00@240.0   5.00@120.0
-       2  A2    ok            0.0%   20.00     0.00   0.00     0.00@0.0  10.00@0.0  10.00@240.0  10.00@120.0
+       1  A1    OVER        125.0%   20.00    25.00  25.00  25.00@240.0   5.00@0.0  30.00@240.0   5.00@120.0  0.0% THD assumed
+       2  A2    ok            0.0%   20.00     0.00   0.00     0.00@0.0  10.00@0.0  10.00@240.0  10.00@120.0  0.0% THD assumed
        -  B1    INCOMPLETE       -   20.00        -      -            -  40.00@0.0      missing   1.00@120.0
        -  B2    INCOMPLETE       -   20.00        -      -            -          -            -            -  it timed out
 
@@ -60,6 +60,24 @@ test "listed harmonics count in NEUTRAL, in LOAD and in each phase, but not in F
 test "an incomplete rack has no neutral values, and its phases still count their harmonics" {
   expect cells_for(Reading { ..balanced(:thd(60), third, :unreadable), l2: none })
     == "INCOMPLETE | - | 20.00 | - | - | - | 23.33@0.0 | missing | 20.00@120.0"
+}
+
+test "a complete row ends with the least that's known of any phase's harmonics" {
+  (least, others, words): (Harmonics, List<Harmonics>, Str) = each(
+    (:unreadable, [:unreadable, :not_given, :thd(60), third], "harmonics can't be read"),
+    (:not_given, [:not_given, :thd(60), third], "0.0% THD assumed"),
+    (:thd(0), [:thd(60), third], "THD only"),
+  )
+  var given: List<Harmonics> = [each(others), each(others)]
+  given.insert(each(0..3), least)
+  expect row(1, finding_for("A1", :reading(balanced(given[0], given[1], given[2]))))[11..]
+    == [words]
+}
+
+test "the assumed THD that's shown is the rack's own, if it has one" {
+  rack = Rack { name: "A1", rating: 20, assumed_thd: 12.5 }
+  finding = ranking.assess(Polled { rack, answer: :reading(amps_on(1, 1, 1)) }, 50)
+  expect row(1, finding).last() == "12.5% THD assumed"
 }
 
 test "an angle is never shown as a full turn" {

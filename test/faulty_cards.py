@@ -75,9 +75,9 @@ survey = subprocess.run(
 )
 never_wakes.read_all_waiting()
 
-# Each rack's reason, or its status if it has none.
+# Each rack's reason, or its status if it's complete.
 rows = [line.split(maxsplit=11) for line in survey.stdout.splitlines()[1:-3]]
-said = {row[1]: row[11] if len(row) > 11 else row[2] for row in rows}
+said = {row[1]: row[11] if row[2] == "INCOMPLETE" else row[2] for row in rows}
 assert survey.returncode == 3 and len(rows) == sum(len(card.racks) for card in cards), survey
 assert [[said[name] for name in card.racks] for card in cards] == [
     ["ok"] * 3,
