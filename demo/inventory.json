@@ -16,7 +16,7 @@
       "window_seconds": 1,
       "racks": [
         { "name": "B01", "neutral_rating_amps": 16 },
-        { "name": "B02", "neutral_rating_amps": 16 }
+        { "name": "B02", "neutral_rating_amps": 16, "assumed_thd_percent": 30 }
       ]
     }
   ]
