@@ -1,5 +1,6 @@
 // A phase's harmonics, and what they add to the neutral.
-import ./phasor { Amps, Sinusoid, Sum }
+import ./phasor { Amps, MeasuredAmps, Sinusoid, Sum, SumAmps }
+import ./rss { RmsAmps }
 
 pub type Percent = Decimal(1)
 
@@ -21,28 +22,37 @@ pub data Phase { fundamental: Sinusoid, harmonics: Harmonics = :not_given }
 
 // `amps` is the current that's known to flow, and `worst` is the most that it could be. That's none
 // if a phase's harmonics are unreadable.
-pub data Neutral { fundamental: Sum, amps: Amps, worst: Amps? }
-
-// The root of the sum of squares, rounded up.
-fn rss(parts: [Amps]) -> Amps {
-  square = parts.sum(part => part.units * part.units)
-  root = square.isqrt()
-  Amps.units(if root * root == square { root } else { root + 1 })
-}
+pub data Neutral { fundamental: Sum, amps: RmsAmps, worst: RmsAmps? }
 
 // Rounded up.
-fn share_of(amps: Amps, thd: Thd) -> Amps { Amps.units((amps.units * thd.units).ceil_div(1000)) }
+fn share_of(amps: MeasuredAmps, thd: Thd) -> Amps {
+  Amps.units((amps.units * thd.units).ceil_div(1000))
+}
 
-// One current for each order, from the lowest.
-fn by_order(spectrum: Spectrum) -> List<Sinusoid> {
-  List.filled_by(order_count, i => spectrum.get(lowest_order + i)
-    else Sinusoid { amps: 0, angle: 0.0 })
+// Position 0 is the lowest order.
+fn harmonic(spectrum: Spectrum, position: Int) -> Sinusoid {
+  spectrum.get(lowest_order + position) else Sinusoid { amps: 0, angle: 0.0 }
+}
+
+fn magnitudes(spectrum: Spectrum) -> List<Amps> {
+  List.filled_by(order_count, i => harmonic(spectrum, i).amps)
+}
+
+fn rss_of(spectrum: Spectrum) -> Amps {
+  claim never panics
+  claim result <= 8_000_000 and rss.is_within(magnitudes(spectrum), result)
+
+  proof rss.few_parts_are_within(magnitudes(spectrum), 1_000_000)
+  rss.of(magnitudes(spectrum))
 }
 
 // Returns none if the harmonics are unreadable.
 fn Phase.harmonic_amps(self, assumed: Thd) -> Amps? {
+  claim never panics
+  claim 0 <= (result else 0) <= 8_000_000
+
   match @harmonics {
-    :listed(spectrum) => rss(by_order(spectrum).map(harmonic => harmonic.amps))
+    :listed(spectrum) => rss_of(spectrum)
     :thd(thd) => share_of(@fundamental.amps, thd)
     :not_given => share_of(@fundamental.amps, assumed)
     :unreadable => none
@@ -50,13 +60,41 @@ fn Phase.harmonic_amps(self, assumed: Thd) -> Amps? {
 }
 
 // Unreadable harmonics count as 0 A here.
-pub fn Phase.rms_amps(self, assumed: Thd) -> Amps {
-  rss([@fundamental.amps, @harmonic_amps(assumed) else 0])
+pub fn Phase.rms_amps(self, assumed: Thd) -> RmsAmps {
+  claim never panics
+  claim rss.is_within([@fundamental.amps, @harmonic_amps(assumed) else 0], result)
+
+  rss.of([@fundamental.amps, @harmonic_amps(assumed) else 0])
 }
 
 // Only currents of one frequency can cancel, so each order is added up by itself.
-fn order_sums(l1: [Sinusoid], l2: [Sinusoid], l3: [Sinusoid]) -> List<Amps> {
-  List.filled_by(order_count, i => phasor.sum(l1[i], l2[i], l3[i]).amps)
+fn order_sums(a: Spectrum, b: Spectrum, c: Spectrum) -> List<Amps> {
+  claim rss.is_bounded_by(result, magnitudes(a), magnitudes(b), magnitudes(c))
+
+  List.filled_by(order_count, i => phasor.sum(harmonic(a, i), harmonic(b, i), harmonic(c, i)).amps)
+}
+
+fn listed_amps(fundamental: SumAmps, a: Spectrum, b: Spectrum, c: Spectrum) -> Amps {
+  claim fundamental <= result
+  claim every limit: Amps {
+    if rss.is_within([fundamental, rss_of(a) + rss_of(b) + rss_of(c)], limit) { result <= limit }
+  }
+
+  sums = order_sums(a, b, c)
+  proof rss.triangle_inequality(
+    sums,
+    magnitudes(a),
+    magnitudes(b),
+    magnitudes(c),
+    rss_of(a),
+    rss_of(b),
+    rss_of(c),
+  )
+  prove rss.squares([fundamental] + sums)
+    == fundamental.units * fundamental.units + rss.squares(sums)
+  prove rss.squares([fundamental] + sums)
+    <= rss.squares([fundamental, rss_of(a) + rss_of(b) + rss_of(c)])
+  rss.of([fundamental] + sums)
 }
 
 // With no angles to go by, the three phases' harmonics may all be in step.
@@ -67,12 +105,44 @@ fn in_step_amps(l1: Phase, l2: Phase, l3: Phase, assumed: Thd) -> Amps? {
 }
 
 pub fn neutral(l1: Phase, l2: Phase, l3: Phase, assumed: Thd) -> Neutral {
+  claim result.fundamental.amps <= result.amps <= (result.worst else result.amps)
+  claim (result.worst else result.amps)
+    <= l1.rms_amps(assumed) + l2.rms_amps(assumed) + l3.rms_amps(assumed)
+  claim (result.worst is none)
+    == (l1.harmonics is :unreadable or l2.harmonics is :unreadable or l3.harmonics is :unreadable)
+
   fundamental = phasor.sum(l1.fundamental, l2.fundamental, l3.fundamental)
+  proof in_step_is_within_phases(l1, l2, l3, assumed, fundamental.amps)
+
   if l1.harmonics is :listed(a) and l2.harmonics is :listed(b) and l3.harmonics is :listed(c) {
-    amps = rss([fundamental.amps] + order_sums(by_order(a), by_order(b), by_order(c)))
+    amps = listed_amps(fundamental.amps, a, b, c)
     return Neutral { fundamental, amps, worst: amps }
   }
 
-  worst = in_step_amps(l1, l2, l3, assumed).map(in_step => rss([fundamental.amps, in_step]))
+  worst = in_step_amps(l1, l2, l3, assumed).map(in_step => rss.of([fundamental.amps, in_step]))
   Neutral { fundamental, amps: fundamental.amps, worst }
+}
+
+proof fn in_step_is_within_phases(
+  l1: Phase,
+  l2: Phase,
+  l3: Phase,
+  assumed: Thd,
+  fundamental: Amps,
+) {
+  require 0 <= fundamental <= l1.fundamental.amps + l2.fundamental.amps + l3.fundamental.amps
+  claim rss.is_within(
+    [fundamental, in_step_amps(l1, l2, l3, assumed) else 0],
+    l1.rms_amps(assumed) + l2.rms_amps(assumed) + l3.rms_amps(assumed),
+  )
+
+  rss.triangle_inequality(
+    [fundamental, in_step_amps(l1, l2, l3, assumed) else 0],
+    [l1.fundamental.amps, l1.harmonic_amps(assumed) else 0],
+    [l2.fundamental.amps, l2.harmonic_amps(assumed) else 0],
+    [l3.fundamental.amps, l3.harmonic_amps(assumed) else 0],
+    l1.rms_amps(assumed),
+    l2.rms_amps(assumed),
+    l3.rms_amps(assumed),
+  )
 }
