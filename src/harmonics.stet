@@ -111,6 +111,19 @@ pub fn neutral(l1: Phase, l2: Phase, l3: Phase, assumed: Thd) -> Neutral {
   claim (result.worst is none)
     == (l1.harmonics is :unreadable or l2.harmonics is :unreadable or l3.harmonics is :unreadable)
 
+  // Only three lists show what really flows.
+  claim if l1.harmonics is :listed(a)
+      and l2.harmonics is :listed(b)
+      and l3.harmonics is :listed(c) {
+    result.amps == listed_amps(result.fundamental.amps, a, b, c) and result.worst == result.amps
+  } else {
+    result.amps == result.fundamental.amps
+      and if result.worst is some(worst) {
+        in_step_amps(l1, l2, l3, assumed) is some(in_step)
+          and rss.is_within([result.fundamental.amps, in_step], worst)
+      }
+  }
+
   fundamental = phasor.sum(l1.fundamental, l2.fundamental, l3.fundamental)
   proof in_step_is_within_phases(l1, l2, l3, assumed, fundamental.amps)
 
@@ -145,4 +158,68 @@ proof fn in_step_is_within_phases(
     l2.rms_amps(assumed),
     l3.rms_amps(assumed),
   )
+}
+
+// Whether a phase that's reported like this could really carry these harmonics.
+spec fn Phase.allows(self, actual: Spectrum, assumed: Thd) -> Bool {
+  match @harmonics {
+    :listed(spectrum) => identical(actual, spectrum)
+    :thd(thd) => has_thd_within(actual, @fundamental.amps, thd)
+    :not_given => has_thd_within(actual, @fundamental.amps, assumed)
+    :unreadable => true
+  }
+}
+
+// Nothing is rounded here. Both sides are squared.
+spec fn has_thd_within(actual: Spectrum, fundamental: Amps, thd: Thd) -> Bool {
+  rss.squares(magnitudes(actual)) * 1000 * 1000
+    <= (fundamental.units * thd.units) * (fundamental.units * thd.units)
+}
+
+proof fn harmonic_amps_cover(phase: Phase, actual: Spectrum, assumed: Thd) {
+  require phase.allows(actual, assumed)
+  claim if phase.harmonic_amps(assumed) is some(amps) { rss_of(actual) <= amps }
+
+  if phase.harmonics is :thd(thd) { share_covers(actual, phase.fundamental.amps, thd) }
+  if phase.harmonics is :not_given { share_covers(actual, phase.fundamental.amps, assumed) }
+}
+
+proof fn share_covers(actual: Spectrum, fundamental: MeasuredAmps, thd: Thd) {
+  require has_thd_within(actual, fundamental, thd)
+  claim rss_of(actual) <= share_of(fundamental, thd)
+
+  exact = fundamental.units * thd.units
+  rounded = share_of(fundamental, thd).units * 1000
+  prove 0 <= exact <= rounded
+  prove exact * exact <= rounded * rounded
+  prove rss.is_within(magnitudes(actual), share_of(fundamental, thd))
+}
+
+// Whatever orders and angles lie behind the THDs, a card that listed them couldn't show a neutral
+// above the worst.
+pub proof fn nothing_is_worse_than_the_worst(
+  l1: Phase,
+  l2: Phase,
+  l3: Phase,
+  assumed: Thd,
+  a: Spectrum,
+  b: Spectrum,
+  c: Spectrum,
+) {
+  require l1.allows(a, assumed), l2.allows(b, assumed), l3.allows(c, assumed)
+  claim if neutral(l1, l2, l3, assumed) returns reported and reported.worst is some(worst) {
+    listed_amps(reported.fundamental.amps, a, b, c) <= worst
+  }
+
+  harmonic_amps_cover(l1, a, assumed)
+  harmonic_amps_cover(l2, b, assumed)
+  harmonic_amps_cover(l3, c, assumed)
+  if in_step_amps(l1, l2, l3, assumed) is some(in_step) {
+    total = rss_of(a) + rss_of(b) + rss_of(c)
+    prove 0 <= total <= in_step
+    prove total.units * total.units <= in_step.units * in_step.units
+    prove every fundamental: Amps {
+      rss.squares([fundamental, total]) <= rss.squares([fundamental, in_step])
+    }
+  }
 }
