@@ -55,9 +55,17 @@ fn load_cards() -> List<inventory.Card> {
   listing.checked_cards()
 }
 
+// A rack's own assumed THD comes before the default.
+spec fn assumes(findings: [Finding], default_thd: Thd) -> Bool {
+  every finding in findings {
+    finding.assumed_thd == (finding.rack.assumed_thd else default_thd)
+  }
+}
+
 fn ranked_findings(polled: [poll.Polled], default_thd: Thd) -> List<Finding> {
   claim is_permutation(result.map(finding => finding.rack), polled.map(entry => entry.rack))
   claim ranking.is_ranked(result)
+  claim assumes(result, default_thd)
 
   findings = polled.map(entry => ranking.assess(entry, default_thd))
   ranked = ranking.rank(findings)
@@ -75,6 +83,7 @@ fn survey(cards: [inventory.Card], default_thd: Thd) -> Outcome {
           cards.flat_map(each_card => each_card.racks),
         )
         and ranking.is_ranked(ranked)
+        and assumes(ranked, default_thd)
         and result == outcome_of(ranked)
     }
   }

@@ -15,6 +15,7 @@ pub type Finding {
   pub readonly neutral: Neutral?,
 }
   claim (@neutral is not none) == has_every_phase(@answer)
+  claim identical(@neutral, neutral_of(@answer, @assumed_thd))
 
 spec fn has_every_phase(answer: Answer) -> Bool {
   answer is :reading(reading)
@@ -25,6 +26,7 @@ spec fn has_every_phase(answer: Answer) -> Bool {
 
 pub fn assess(polled: Polled, default_thd: Thd) -> Finding {
   claim result.rack == polled.rack and identical(result.answer, polled.answer)
+  claim result.assumed_thd == (polled.rack.assumed_thd else default_thd)
   claim if result.neutral is some(neutral) {
     polled.answer is :reading(card.Reading { l1: some(l1), l2: some(l2), l3: some(l3) })
       and neutral.fundamental.amps
@@ -49,6 +51,13 @@ pub fn Finding.status(self) -> Status {
       and neutral.amps <= @rack.rating
       and neutral.worst is some(worst)
       and worst <= @rack.rating)
+
+  // A rack with unreadable harmonics is never passed.
+  claim if result is :ok and @answer is :reading(reading) {
+    every phase in [reading.l1, reading.l2, reading.l3] {
+      phase is some(given) and given.harmonics is not :unreadable
+    }
+  }
 
   neutral = @neutral else return :incomplete
   if neutral.amps > @rack.rating { return :over }

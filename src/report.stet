@@ -1,5 +1,6 @@
 // The table that the survey prints.
 import unicode
+import ./card
 import ./harmonics { Neutral, Phase, Thd }
 import ./phasor { Amps, Degrees }
 import ./ranking { Finding, Status }
@@ -38,6 +39,19 @@ spec fn verdict(neutral: Neutral, rating: Amps) -> Str {
   if neutral.worst is some(worst) and worst <= rating { "ok" } else { "SUSPECT" }
 }
 
+// L1 to L3, as they're shown, add up to no less than NEUTRAL and WORST.
+spec fn shows_phases_that_bound(cells: [Text], finding: Finding, neutral: Neutral) -> Bool {
+  :reading(card.Reading { l1: some(l1), l2: some(l2), l3: some(l3) }) =
+    finding.answer else return false
+  thd = finding.assumed_thd
+  total = l1.rms_amps(thd) + l2.rms_amps(thd) + l3.rms_amps(thd)
+  cells.get(8) == current(l1.rms_amps(thd), l1.fundamental.angle)
+    and cells.get(9) == current(l2.rms_amps(thd), l2.fundamental.angle)
+    and cells.get(10) == current(l3.rms_amps(thd), l3.fundamental.angle)
+    and neutral.fundamental.amps <= neutral.amps <= total
+    and (neutral.worst else 0) <= total
+}
+
 // The row names the rack, and gives its status. Only a complete rack has a neutral value in it.
 spec fn shows(cells: [Text], finding: Finding) -> Bool {
   cells.size >= heading.size and cells[1] == finding.rack.name and match finding.neutral {
@@ -45,6 +59,7 @@ spec fn shows(cells: [Text], finding: Finding) -> Bool {
       and cells[5] == "{neutral.amps}"
       and cells[6] == (if neutral.worst is some(worst) { "{worst}" } else { "?" })
       and cells[7] == current(neutral.fundamental.amps, neutral.fundamental.angle)
+      and shows_phases_that_bound(cells, finding, neutral)
     none => cells[2] == "INCOMPLETE"
       and cells[3] == "-"
       and cells[5] == "-"
