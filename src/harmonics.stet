@@ -74,6 +74,7 @@ fn order_sums(a: Spectrum, b: Spectrum, c: Spectrum) -> List<Amps> {
   List.filled_by(order_count, i => phasor.sum(harmonic(a, i), harmonic(b, i), harmonic(c, i)).amps)
 }
 
+// The neutral current when all three phases have lists. It's no more than if they were all in step.
 fn listed_amps(fundamental: SumAmps, a: Spectrum, b: Spectrum, c: Spectrum) -> Amps {
   claim fundamental <= result
   claim every limit: Amps {
@@ -90,8 +91,6 @@ fn listed_amps(fundamental: SumAmps, a: Spectrum, b: Spectrum, c: Spectrum) -> A
     rss_of(b),
     rss_of(c),
   )
-  prove rss.squares([fundamental] + sums)
-    == fundamental.units * fundamental.units + rss.squares(sums)
   prove rss.squares([fundamental] + sums)
     <= rss.squares([fundamental, rss_of(a) + rss_of(b) + rss_of(c)])
   rss.of([fundamental] + sums)
@@ -181,6 +180,8 @@ proof fn harmonic_amps_cover(phase: Phase, actual: Spectrum, assumed: Thd) {
   claim if phase.harmonic_amps(assumed) is some(amps) { rss_of(actual) <= amps }
 
   if phase.harmonics is :thd(thd) { share_covers(actual, phase.fundamental.amps, thd) }
+
+  // An assumed THD is covered in the same way.
   if phase.harmonics is :not_given { share_covers(actual, phase.fundamental.amps, assumed) }
 }
 
@@ -191,7 +192,6 @@ proof fn share_covers(actual: Spectrum, fundamental: MeasuredAmps, thd: Thd) {
   exact = fundamental.units * thd.units
   rounded = share_of(fundamental, thd).units * 1000
   prove 0 <= exact <= rounded
-  prove exact * exact <= rounded * rounded
   prove rss.is_within(magnitudes(actual), share_of(fundamental, thd))
 }
 

@@ -62,7 +62,6 @@ proof fn weighted_products(a: [Amps], b: [Amps], p: Int, q: Int) {
     weighted_products(a[1..], b[1..], p, q)
     x = a[0].units
     y = b[0].units
-    prove squares(a) == x * x + squares(a[1..])
     prove squares(b) == y * y + squares(b[1..])
     prove (q * x - p * y) * (q * x - p * y) >= 0
   }
@@ -74,7 +73,6 @@ proof fn cauchy_schwarz(a: [Amps], b: [Amps], p: Amps, q: Amps) {
 
   weighted_products(a, b, p.units, q.units)
   prove q.units * q.units * squares(a) <= q.units * q.units * p.units * p.units
-  prove p.units * p.units * squares(b) <= q.units * q.units * p.units * p.units
 }
 
 // Each item of `sums` is at most the three parts at its position, laid end to end.
@@ -94,10 +92,6 @@ proof fn expanded(sums: [Amps], a: [Amps], b: [Amps], c: [Amps]) {
     expanded(sums[1..], a[1..], b[1..], c[1..])
     total = a[0].units + b[0].units + c[0].units
     prove sums[0].units * sums[0].units <= total * total
-    prove squares(sums) == sums[0].units * sums[0].units + squares(sums[1..])
-    prove squares(a) == a[0].units * a[0].units + squares(a[1..])
-    prove squares(b) == b[0].units * b[0].units + squares(b[1..])
-    prove squares(c) == c[0].units * c[0].units + squares(c[1..])
   }
 }
 
@@ -115,7 +109,7 @@ pub proof fn triangle_inequality(
   claim is_within(sums, p + q + r)
 
   expanded(sums, a, b, c)
-  cauchy_schwarz(a, b, p, q)
+  cauchy_schwarz(a, b, p, q)  // These bound the three cross terms.
   cauchy_schwarz(a, c, p, r)
-  cauchy_schwarz(b, c, q, r)
+  cauchy_schwarz(b, c, q, r)  // The prover can do without the last, but a reader can't.
 }
