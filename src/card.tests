@@ -115,6 +115,12 @@ test "whatever is given as harmonics, the phase is kept and isn't asked for agai
   _ = harmonics_from(each(`"harmonics": `, `"thd_percent": `) + value.tree().json())
 }
 
+test "a NaN or a repeated key spoils the whole answer, even among the harmonics" {
+  members = each(`"thd_percent": NaN`, `"thd_percent": 5, "thd_percent": 90`)
+  reply = ask_card(web.reply(200, `{"L1": {"amps": 20, "degrees": 0, ` + members + "\}\}"))
+  expect reply.answer == :failed("the card's answer isn't JSON") and reply.is_worth_retrying
+}
+
 test "a passing failure is worth retrying, and leaves the limit unknown" {
   reply = ask_card(each(web.reply(429), web.reply(503, one_phase), :lost(:no_response)))
   expect reply.answer is :failed(_) and reply.is_worth_retrying and reply.cap == :unknown
