@@ -72,6 +72,14 @@ test "an order's sum is rounded to the nearest, and the sums aren't rounded agai
     == 1.42
 }
 
+test "two roundings up can add almost 0.02 A to a phase" {
+  spectrum: Spectrum = Map.of_pairs([
+    (2, Sinusoid { amps: 0.01, angle: 0.0 }),
+    (4, Sinusoid { amps: 428_372.26, angle: 229.3 }),
+  ])
+  expect loaded(0.01, :listed(spectrum)).rms_amps(0) == 428_372.28
+}
+
 test "the largest currents fit" {
   largest = Sinusoid { amps: 1_000_000, angle: 0.0 }
   full = loaded(1_000_000, :listed(Map.of_pairs(List.filled_by(62, i => (2 + i, largest)))))
@@ -127,8 +135,9 @@ test "listed harmonics give what a meter would read" (drawn: [DrawnPhase; 3]) {
   excess = F64(neutral(phases[0], phases[1], phases[2], 0).amps.units) / 100.0 - metered(phases)
   expect -slack <= excess <= slack + 0.01
 
+  // A phase is rounded up twice. Here too, 1e-6 is for the meter's own floats.
   phase_excess = F64(phases[0].rms_amps(0).units) / 100.0 - metered(phases[..1])
-  expect -1e-6 <= phase_excess <= 0.02
+  expect -1e-6 <= phase_excess <= 0.02 + 1e-6
 }
 
 test "a card that gives a THD for a list never makes the worst look better" (
