@@ -1,17 +1,15 @@
 # Notes
 
 ## Open questions
-1. **How do two suspects with the same share of WORST rank?** They keep the inventory's order, as
-   other ties do, even if the later one has the higher LOAD. So do two suspects with `?`.
-2. **Should a bad THD spoil a good list on the same phase?** It doesn't: the list comes first, so
-   the THD isn't looked at.
-3. **Should an answer with `"thd_percent": NaN`, or with a key twice in one object, be read?** It
-   counts as not being JSON, wherever the fault is. So the rack is tried again and ends up
-   incomplete, and not suspect.
+1. **Should a recheck ask a card that stopped answering, or that closed?** It doesn't, since either
+   could break rule 1: a frozen card may still hold the first request, and a limit of 0 was never
+   lifted. Their incomplete racks keep their first rows, and count in the `Recheck:` line.
+2. **Should a recheck ask a card whose Retry-After of over five minutes has passed by then?** It
+   doesn't: that card was given up on for the whole survey.
 
 ## Rules that must always hold
 1. No card reads more requests in a window than its own limit, which is lower while it's busy. That
-   holds even if it freezes and then reads all that's waiting.
+   holds even if it freezes and then reads all that's waiting, and across a recheck.
 2. Neither NEUTRAL nor WORST is larger than the sum of L1 to L3 as shown. FUNDAMENTAL is no larger
    than the sum of the three fundamentals.
 3. Every angle is at least 0° and less than 360°.
@@ -20,37 +18,51 @@
 6. Every rack of the inventory is in the report once: those that are over, then suspect, ok and
    incomplete. Suspects go by WORST's share of the rating, with `?` first, and the others by LOAD.
 7. Giving up on a card changes no other card's rows, and loses no reading already taken. Each rack
-   that wasn't asked is listed once, as incomplete.
+   that was never asked is listed once, as incomplete.
 8. A rack is never `ok` if the harmonics given or assumed could put its neutral over its rating, or
    are unreadable.
 9. Harmonics never make NEUTRAL less than FUNDAMENTAL, or a complete rack incomplete.
+10. A recheck never changes a complete rack's reading, and never loses a phase from a row.
+11. A row's phases all come from one answer of its card.
 
 ## Other rules
 - Readings and phasor sums are rounded to the nearest 0.01 A, and a sum of 0 A has the angle 0°.
   Each RSS, and each current from a THD, is rounded up to 0.01 A before it's used.
 - A NEUTRAL that equals its rating isn't over, and a WORST that equals it isn't suspect.
-- LOAD, and WORST's share of the rating, are rounded up to 0.1%. Ties keep the inventory's order.
+- LOAD, and WORST's share of the rating, are rounded up to 0.1%. Ties keep the inventory's order,
+  even between suspects whose LOADs differ, and for a rack that a recheck completed.
 - A phase counts as missing unless it has a finite angle and a magnitude from 0 to 1,000,000 A. The
-  card isn't asked again for it.
+  card isn't asked again for it, except in a recheck.
 - An empty list of harmonics is readable, and means 0 A. An order may be written as `3.0`. A list is
   unreadable if any entry is, including a null one.
 - A card's THD has to be from 0 to 500 before it's rounded, half up. So 500.04 and -0.04 are
   unreadable. So is one in quotes.
+- A good list wins over a bad THD on the same phase.
+- An answer with a NaN, or with a key twice in one object, counts as not JSON.
 - A null `assumed_thd_percent` counts as absent. It may be in quotes, as a rating may.
 - The phases of an incomplete rack are shown with their harmonics too, given or assumed, but its row
   doesn't say where they came from.
 - A rack gets up to three attempts. It's tried again after a failed or dropped connection, a 408,
   429 or 5xx, or a 200 whose body breaks off or isn't JSON. If none gives a reading, its row is
   incomplete and says why.
+- `--recheck SECONDS` waits that long after the last card has been polled, and then gives each
+  incomplete rack up to three new attempts. With no incomplete rack, it doesn't wait.
+- A recheck changes a row only if one answer gives all three phases. Any other rack keeps its first
+  phases or reason, even if the recheck read more phases, or failed in another way.
+- A card's limit, its recent requests and its Retry-After carry over into a recheck, so its racks
+  may be asked for later than SECONDS.
+- The `Recheck:` line counts every rack that was incomplete at first, whether or not its card could
+  be asked again. Its numbers have no commas.
 - An attempt has 30 s in all, of which connecting may take 5 s, and a TLS handshake another 10 s. A
   body that hasn't ended by then counts as broken off.
 - A card that was sent a request, and hasn't given a response's headers in that time, isn't asked
-  again. That rack says `no response in time`, and the later ones say
+  again, even in a recheck. That rack says `no response in time`, and the later ones say
   `not asked, because the card stopped answering`.
 - A card is given up on when all three of a rack's attempts fail to connect: refused, no route,
   timed out, an unknown host or a bad certificate. That rack keeps its last reason, and the later
   ones say at once `not asked, because the card couldn't be reached`. Any other failure of three
   attempts affects only its own rack, even a TLS handshake that the card drops or rejects.
+  A recheck tries such a card afresh, and gives up on it by the same rule.
 - A row's reason names no setting of the HTTP library. A connection that times out says
   `not sent, because the connection timed out`, and a redirect whose body stalls says
   `the card's answer broke off`.
@@ -67,10 +79,10 @@
 - A Retry-After that can't be read is ignored.
 - A date in a Retry-After is measured from the response's Date, so a card's clock may be wrong. With
   no readable Date, it's measured by the survey's clock.
-- A card that announces a limit of 0, or a Retry-After of over five minutes, isn't asked again, and
-  its unread racks are incomplete. The same goes for a redirect whose body breaks off, and for
-  headers that are too large, since the survey isn't shown those headers, which may have said
-  either.
+- A card that announces a limit of 0, or a Retry-After of over five minutes, isn't asked again, even
+  in a recheck, and its unread racks are incomplete. The same goes for a redirect whose body breaks
+  off, and for headers that are too large, since the survey isn't shown those headers, which may
+  have said either.
 - An https card needs a certificate that the machine trusts, or that `SSL_CERT_FILE` names. Its
   answer counts as broken off if it gives no length and closes without ending TLS properly.
 - An inventory is refused if it has no racks, an unknown key, two racks of one name, or two cards
