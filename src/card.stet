@@ -20,6 +20,10 @@ pub data Reading { l1: Phase?, l2: Phase?, l3: Phase? }
 
 pub type Answer = reading(Reading) | failed(reason: Text)
 
+pub fn Answer.is_complete(self) -> Bool {
+  self is :reading(Reading { l1: some(_), l2: some(_), l3: some(_) })
+}
+
 // A failure of the card as a whole, and not of one rack.
 pub table Outage | reason: Str {
   silent         | "the card stopped answering"

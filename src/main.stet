@@ -89,7 +89,7 @@ fn survey(cards: [inventory.Card], default_thd: Thd) -> Outcome {
   }
 
   // The pool is quiet because the report already says why a card didn't answer.
-  polled = with web.Http = client.new_pool(quiet: true) { poll.poll(cards) }
+  polled = with web.Http = client.new_pool(quiet: true) { poll.poll(cards).polled }
   findings = ranked_findings(polled, default_thd)
   io.write_stdout(report.render(findings))
   outcome_of(findings)

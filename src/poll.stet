@@ -12,6 +12,11 @@ const max_connections = 128
 
 pub data Polled { rack: Rack, answer: Answer }
 
+// How many racks were incomplete before a recheck, and how many of those no longer are.
+pub data Recheck { incomplete: Size, completed: Size }
+
+pub data Results { polled: List<Polled>, recheck: Recheck? }
+
 // A rack's answer, and the outage for which its card is then given up on, if there's one.
 data Outcome { answer: Answer, outage: Outage? = none }
 
@@ -55,23 +60,62 @@ fn LimiterMap.record(edit self, address: Str, now: MonotonicTime, cap: Cap, paus
 shared port Limiters = LimiterMap { turn, record }
 shared port Connections = semaphore.Semaphore
 
-// Returns an answer for every rack, in the inventory's order.
-pub fn poll(cards: [Card]) -> List<Polled> {
+// Returns an answer for every rack, in the inventory's order. With a `recheck_wait`, it goes back
+// once for the incomplete racks.
+pub fn poll(cards: [Card], recheck_wait: Duration? = none) -> Results {
+  claim if succeeds {
+    result.polled.map(entry => entry.rack) == cards.flat_map(source => source.racks)
+  }
+
+  // Both rounds share the limiters, so a card that's busy, paused, closed or frozen stays that way.
+  with Limiters = LimiterMap.new(cards, Clock.monotonic()),
+      Connections = semaphore.Semaphore.new(max_connections) {
+    var polled = poll_round(cards)
+    wait = recheck_wait else return Results { polled, recheck: none }
+    recheck = recheck_incomplete(cards, edit polled, wait)
+    Results { polled, recheck }
+  }
+}
+
+fn recheck_incomplete(cards: [Card], edit polled: List<Polled>, wait: Duration) -> Recheck {
+  incomplete = polled.count(entry => not entry.answer.is_complete())
+  if incomplete == 0 { return Recheck { incomplete, completed: 0 } }
+
+  if tasks.sleep(wait) is not :woke { fail NoAnswer {} }
+  fill_in(edit polled, poll_round(with_only_incomplete_racks(cards, polled)))
+  still_incomplete = polled.count(entry => not entry.answer.is_complete())
+  Recheck { incomplete, completed: incomplete - still_incomplete }
+}
+
+fn with_only_incomplete_racks(cards: [Card], polled: [Polled]) -> List<Card> {
+  names = Set.of(polled.filter_map(entry => if entry.answer.is_complete() {
+    none
+  } else {
+    entry.rack.name
+  }))
+
+  cards.map(source => Card { ..source, racks: source.racks.filter(rack => names.has(rack.name)) })
+}
+
+// An answer is replaced whole or not at all, since phases from different moments don't add up to a
+// current that the neutral ever carried.
+fn fill_in(edit polled: List<Polled>, rechecked: [Polled]) {
+  by_name = Map.of(rechecked, entry => (entry.rack.name, entry.answer))
+  for edit entry in polled {
+    second = by_name.get(entry.rack.name) else continue
+    if second.is_complete() and not entry.answer.is_complete() { entry.answer = second }
+  }
+}
+
+fn poll_round(cards: [Card]) -> List<Polled> {
   claim if succeeds {
     result.map(entry => entry.rack) == cards.flat_map(source => source.racks)
   }
 
   // The racks come from the inventory and not from the tasks, so that no task can lose one.
   racks = cards.flat_map(source => source.racks)
-  answers = poll_cards(cards)
+  answers = tasks.map(cards, each_card => poll_card(each_card)).flat_map(of_card => of_card)
   List.filled_by(racks.size, i => Polled { rack: racks[i], answer: answers[i] })
-}
-
-fn poll_cards(cards: [Card]) -> List<Answer> {
-  with Limiters = LimiterMap.new(cards, Clock.monotonic()),
-      Connections = semaphore.Semaphore.new(max_connections) {
-    tasks.map(cards, each_card => poll_card(each_card)).flat_map(answers => answers)
-  }
 }
 
 // A card's racks are read one at a time, since each response may lower the limit for the next.

@@ -206,10 +206,10 @@ fn inventory_of(scripts: [Script]) -> List<Card> {
   cards
 }
 
-data Run { answers: List<Answer>, arrivals_ms: List<List<Int>> }
+data Run { answers: List<Answer>, arrivals_ms: List<List<Int>>, recheck: Recheck?, seconds: Int }
 
 // Polls the cards `surveys` times in a row, and returns the answers of the last.
-fn run(scripts: [Script], surveys: Int = 1) -> Run {
+fn run(scripts: [Script], surveys: Int = 1, recheck_wait: Duration? = none) -> Run {
   cards = inventory_of(scripts)
   var fakes = scripts.map(script => FakeCard { script, limit_in_force: script.limit })
   outcome = with_peers(
@@ -226,15 +226,19 @@ fn run(scripts: [Script], surveys: Int = 1) -> Run {
     },
     () => {
       for _ in 1..surveys { _ = poll(cards) }
-      poll(cards)
+      start = Clock.monotonic()
+      results = poll(cards, recheck_wait)
+      (results, Clock.monotonic() - start)
     },
   )
 
-  polled = outcome.result else panic("the survey ends")
+  (Results { polled, recheck }, elapsed) = outcome.result else panic("the survey ends")
   expect polled.map(entry => entry.rack) == cards.flat_map(source => source.racks)
   Run {
     answers: polled.map(entry => entry.answer),
     arrivals_ms: fakes.map(fake => fake.arrivals_ms),
+    recheck,
+    seconds: elapsed.seconds(),
   }
 }
 
@@ -494,4 +498,74 @@ test "whatever the cards do, none is asked too often, and each rack gets its own
   }
 
   expect got.answers.map(answer => as_modeled(answer)) == readings
+}
+
+// ## Rechecks
+
+const restarting = List.filled(3, Dial.refused(:not_listening))
+
+test "a recheck waits until every card has been polled, and asks only for the incomplete racks" {
+  scripts = [
+    Script { limit: 4, seconds: 1, racks: 3, behaviors: [:answer(0), :leave_out_l2] },
+    Script { limit: 1, seconds: 3, racks: 2 },
+  ]
+
+  got = run(scripts, recheck_wait: 10s)
+  expect got.answers == List.filled_by(5, rack => expected(rack))
+  expect got.arrival_seconds(0) == [1, 1, 1, 16] and got.arrival_seconds(1) == [3, 6]
+  expect got.recheck == Recheck { incomplete: 1, completed: 1 }
+}
+
+test "with no incomplete rack, a recheck doesn't wait" {
+  got = run([Script { limit: 4, seconds: 1, racks: 2 }], recheck_wait: 600s)
+  expect got.seconds == 1 and got.arrivals_ms[0].size == 2
+  expect got.recheck == Recheck { incomplete: 0, completed: 0 }
+}
+
+test "a card that couldn't be reached gets three new attempts in a recheck" {
+  dials = restarting + restarting[..each(0..3)]
+  got = run([Script { limit: 4, seconds: 1, racks: 3, dials }], recheck_wait: 5s)
+  expect got.answers == [expected(0), expected(1), expected(2)]
+  expect got.recheck == Recheck { incomplete: 3, completed: 3 }
+}
+
+test "a card that still can't be reached is given up on again, and keeps its first reasons" {
+  dials = List.filled(3, Dial.ignored) + restarting
+  got = run([Script { limit: 4, seconds: 1, racks: 2, dials }], recheck_wait: 5s)
+  expect got.answers == [:failed("not sent, because the connection timed out"), not_reached]
+  expect got.arrivals_ms[0].is_empty() and got.recheck == Recheck { incomplete: 2, completed: 0 }
+}
+
+test "a rack that a recheck doesn't complete keeps its first answer, and isn't gone back for twice" {
+  (behaviors, first): (List<Behavior>, Answer) = each(
+    ([:leave_out_l2, :redirect], expected(0, has_l2: false)),
+    ([:leave_out_l2, :refuse(1), :refuse(1), :refuse(1)], expected(0, has_l2: false)),
+    ([:leave_out_l2, :hang], expected(0, has_l2: false)),
+    ([:redirect, :leave_out_l2], :failed("the card answered with status 307")),
+  )
+
+  got = run([Script { limit: 4, seconds: 1, racks: 1, behaviors }], recheck_wait: 0s)
+  expect got.answers == [first] and got.arrivals_ms[0].size == behaviors.size
+  expect got.recheck == Recheck { incomplete: 1, completed: 0 }
+}
+
+test "a recheck keeps to the requests, the lower limit and the pause of the first round" {
+  (last, seconds): (Behavior, List<Int>) = each(
+    (:answer(0), [1, 1, 1, 2]),
+    (:busy(1), [1, 1, 2, 2]),
+    (:respond(Mixture { retry_after: 3 }), [1, 1, 4, 4]),
+  )
+
+  behaviors = [Behavior.leave_out_l2, :leave_out_l2, last]
+  got = run([Script { limit: 4, seconds: 1, racks: 3, behaviors }], recheck_wait: 0s)
+  expect got.answers == [expected(0), expected(1), expected(2)]
+  expect got.arrival_seconds(0) == [1] + seconds
+}
+
+test "a recheck doesn't ask a card that's frozen or closed, but still counts its racks" {
+  ending = each(Behavior.hang, :freeze(60), :respond(Mixture { status: :unavailable, limit: 0 }))
+  script = Script { limit: 1, seconds: 1, racks: 3, behaviors: [:leave_out_l2, ending] }
+  got = run([script], recheck_wait: each(0s, 600s))
+  expect got.answers == run([script]).answers and got.arrivals_ms[0].size == 2
+  expect got.recheck == Recheck { incomplete: 3, completed: 0 }
 }
