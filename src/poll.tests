@@ -271,32 +271,57 @@ const stopped_answering = Answer.failed("not asked, because the card stopped ans
 const not_reached = Answer.failed("not asked, because the card couldn't be reached")
 
 // A rack that goes unread has none, unless it's skipped because of an earlier rack.
-data Modeled { readings: List<Answer?>, requests: Int }
+data Modeled {
+  readings: List<Answer?> = [],
+  dials: Int = 0,
+  requests: Int = 0,
+  is_closed: Bool = false,
+}
 
-fn modeled(script: Script, first_rack: Int) -> Modeled {
-  var readings = List<Answer?>(), dials = 0, requests = 0, is_closed = false
-  var skipped: Answer? = none
-  for rack in first_rack..first_rack + script.racks {
+fn Modeled.ask_for(edit self, script: Script, racks: [Int]) -> List<Answer?> {
+  var readings = List<Answer?>(), skipped: Answer? = none
+  for rack in racks {
     var reading = skipped
-    requests_before = requests
+    requests_before = @requests
     for _ in 0..3 {
-      if is_closed or skipped is not none { break }
-      dials += 1
-      if script.dials.get(dials - 1) is some(:refused(_) | :ignored) { continue }
+      if @is_closed or skipped is not none { break }
+      @dials += 1
+      if script.dials.get(@dials - 1) is some(:refused(_) | :ignored) { continue }
 
-      behavior = script.behaviors.get(requests) else :answer(0)
-      requests += 1
-      is_closed = behavior is :respond(mixture) and mixture.closes_card()
+      behavior = script.behaviors.get(@requests) else :answer(0)
+      @requests += 1
+      @is_closed = behavior.attempt() is :unanswered
+        or (behavior is :respond(mixture) and mixture.closes_card())
       if behavior.attempt() is :read(has_l2) { reading = expected(rack, has_l2) }
       if behavior.attempt() is :unanswered { skipped = stopped_answering }
       if behavior.attempt() is not :retry { break }
     }
 
-    if requests == requests_before and not is_closed { skipped = skipped else not_reached }
+    if @requests == requests_before and not @is_closed { skipped = skipped else not_reached }
     readings.push(reading)
   }
 
-  Modeled { readings, requests }
+  readings
+}
+
+fn modeled(script: Script, first_rack: Int) -> Modeled {
+  var model = Modeled {}
+  readings = model.ask_for(script, List.filled_by(script.racks, n => first_rack + n))
+  Modeled { ..model, readings }
+}
+
+fn Modeled.recheck(edit self, script: Script, first_rack: Int) -> Recheck {
+  incomplete = List
+    .filled_by(script.racks, n => first_rack + n)
+    .filter(rack => @readings[rack - first_rack] != expected(rack))
+  var completed = 0
+  for i, reading in @ask_for(script, incomplete) {
+    if reading != expected(incomplete[i]) { continue }
+    @readings[incomplete[i] - first_rack] = reading
+    completed += 1
+  }
+
+  Recheck { incomplete: incomplete.size, completed }
 }
 
 fn as_modeled(answer: Answer) -> Answer? {
@@ -568,4 +593,24 @@ test "a recheck doesn't ask a card that's frozen or closed, but still counts its
   got = run([script], recheck_wait: each(0s, 600s))
   expect got.answers == run([script]).answers and got.arrivals_ms[0].size == 2
   expect got.recheck == Recheck { incomplete: 3, completed: 0 }
+}
+
+type WaitSeconds = Int where 0 <= it <= 600
+
+test "whatever the cards do, a recheck asks none too often, and completes the racks that it can" (
+  scripts: [Script; 3],
+  wait: WaitSeconds,
+) {
+  got = run(scripts, recheck_wait: 1s * wait)
+  var readings = List<Answer?>(), total = Recheck { incomplete: 0, completed: 0 }
+  for i, script in scripts {
+    var model = modeled(script, first_rack: readings.size)
+    recheck = model.recheck(script, first_rack: readings.size)
+    expect got.arrivals_ms[i].size == model.requests
+    readings.extend(model.readings)
+    total.incomplete += recheck.incomplete
+    total.completed += recheck.completed
+  }
+
+  expect got.answers.map(answer => as_modeled(answer)) == readings and got.recheck == total
 }
