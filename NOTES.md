@@ -46,7 +46,8 @@
   429 or 5xx, or a 200 whose body breaks off or isn't JSON. If none gives a reading, its row is
   incomplete and says why.
 - `--recheck SECONDS` waits that long after the last card has been polled, and then gives each
-  incomplete rack up to three new attempts. With no incomplete rack, it doesn't wait.
+  incomplete rack up to three new attempts. With no incomplete rack, it doesn't wait. SECONDS
+  can't have a decimal point, even as `5.0`.
 - A recheck changes a row only if one answer gives all three phases. Any other rack keeps its first
   phases or reason, even if the recheck read more phases, or failed in another way.
 - A card's limit, its recent requests and its Retry-After carry over into a recheck, so its racks

@@ -1,4 +1,4 @@
-// neutral-survey [--assume-thd PERCENT] INVENTORY
+// neutral-survey [--assume-thd PERCENT] [--recheck SECONDS] INVENTORY
 //
 // Polls the management cards in an inventory, and ranks its racks by the load on their neutrals.
 import cli
@@ -17,14 +17,17 @@ import ./report
 claim never uses web.Http.send except [card.ask]
 claim never uses card.ask except [poll.ask_in_turn]
 
+type RecheckSeconds = Int where 0 <= it <= 600
+
 // Finds the racks whose neutral current is over its rating.
 data Options {
   inventory: cli.File,  // a JSON file that lists the cards, their racks and the neutral ratings
   assume_thd: Thd = 0,  // the THD of a phase that gives no harmonics, unless its rack has its own
+  recheck: RecheckSeconds?,  // wait this long, and then go back once for the incomplete racks
 }
 
 Options is cli.Cli {
-  inventory as "INVENTORY", assume_thd as "--assume-thd PERCENT"
+  inventory as "INVENTORY", assume_thd as "--assume-thd PERCENT", recheck as "--recheck SECONDS"
 }
 
 table Outcome   | exit_code: u8 {
@@ -73,10 +76,10 @@ fn ranked_findings(polled: [poll.Polled], default_thd: Thd) -> List<Finding> {
   ranked
 }
 
-fn survey(cards: [inventory.Card], default_thd: Thd) -> Outcome {
+fn survey(cards: [inventory.Card], default_thd: Thd, recheck_wait: Duration?) -> Outcome {
   // What's printed is one report, which ranks each rack of the inventory once.
   claim if succeeds {
-    any report.render(ranked) returned rendered {
+    any report.render(ranked, _) returned rendered {
       io.printed() == rendered.bytes
         and is_permutation(
           ranked.map(finding => finding.rack),
@@ -89,15 +92,15 @@ fn survey(cards: [inventory.Card], default_thd: Thd) -> Outcome {
   }
 
   // The pool is quiet because the report already says why a card didn't answer.
-  polled = with web.Http = client.new_pool(quiet: true) { poll.poll(cards).polled }
-  findings = ranked_findings(polled, default_thd)
-  io.write_stdout(report.render(findings))
+  results = with web.Http = client.new_pool(quiet: true) { poll.poll(cards, recheck_wait) }
+  findings = ranked_findings(results.polled, default_thd)
+  io.write_stdout(report.render(findings, results.recheck))
   outcome_of(findings)
 }
 
 fn main() -> u8 {
   // The survey is of all the cards that were loaded.
-  claim before survey(surveyed, _) {
+  claim before survey(surveyed, _, _) {
     any inventory.Listing.checked_cards(_) returned cards { identical(surveyed, cards) }
   }
 
@@ -108,7 +111,8 @@ fn main() -> u8 {
     return io.report(Outcome.bad_inventory.exit_code, "neutral-survey: {e}")
   }
 
-  outcome = survey(cards, options.assume_thd) catch e {
+  recheck_wait = options.recheck.map(seconds => Duration.from_seconds(seconds))
+  outcome = survey(cards, options.assume_thd, recheck_wait) catch e {
     return io.report(Outcome.no_report.exit_code, "neutral-survey: no report: {e}")
   }
 

@@ -5,7 +5,9 @@ with scenarios
 
 // Each card has the racks below, but the one named "closed" announces a limit of 0. The request
 // limits are tested in poll.tests.
-shared type Cards { requests: Int = 0 }
+//
+// A rack named "a~b" answers as "a" the first time, and as "b" after that.
+shared type Cards { requests: Int = 0, asked_for: Set<Text> = Set() }
 
 // 20 A at 0°, 240° and 120°, each with these members as well.
 fn balanced_with(l1: Str, l2: Str, l3: Str) -> Text {
@@ -28,6 +30,8 @@ table phases_of(rack: Str) -> Text? {
   "balanced" => `{"L1":{"amps":9,"degrees":0},"L2":{"amps":9,"degrees":-120},"L3":{"amps":9,"degrees":120}}`
   "lopsided" => `{"L1":{"amps":30,"degrees":0},"L2":{"amps":5,"degrees":240},"L3":{"amps":5,"degrees":480}}`
   "no-l3"    => `{"L1":{"amps":30,"degrees":0},"L2":{"amps":5,"degrees":240}}`
+  "no-l2"    => `{"L1":{"amps":7,"degrees":0},"L3":{"amps":7,"degrees":120}}`
+  "only-l1"  => `{"L1":{"amps":8,"degrees":0}}`
   "third"    => with_each_phase(`"harmonics":[{"order":3,"amps":12,"degrees":0}]`)
   "fifth"    => balanced_with(fifth_at(0), fifth_at(120), fifth_at(240))
   "silent"   => with_each_phase(`"harmonics":null`)
@@ -44,7 +48,9 @@ Cards is Peers {
     }
 
     ["GET", "racks", rack] = request.route else return FakeResponse { status: 400 }
-    FakeResponse { body: phases_of(rack) else return FakeResponse { status: 404 } }
+    (first, later) = rack.cut('~')
+    kind = if @asked_for.add(rack) { first } else { later else first }
+    FakeResponse { body: phases_of(kind) else return FakeResponse { status: 404 } }
   }
 }
 
@@ -323,4 +329,97 @@ test "an odd name that can be asked for is still polled" {
 
 test "the inventory has to be named, and to exist" {
   with_inventory([], () => { expect run_command(each("", "other.json")).exit_code == 2 })
+}
+
+// ## Rechecks
+
+test "a rack that's completed is judged and ranked like any other, and the rest keep their rows" {
+  cards = [
+    card_json("east", ["no-l3~balanced", "balanced~lopsided", "no-l3~no-l2", "no-l2~unknown"]),
+    card_json("west", ["only-l1~no-l2", "unknown~no-l3", "unknown~thd", "no-l2~lopsided"]),
+  ]
+
+  with_inventory(cards, () => {
+    run = run_command("--recheck 5 racks.json")
+    expect run.stdout == """
+      RANK  RACK               STATUS        LOAD  RATING  NEUTRAL  WORST  FUNDAMENTAL         L1           L2           L3
+         1  no-l2~lopsided     OVER        125.0%   20.00    25.00  25.00    25.00@0.0  30.00@0.0   5.00@240.0   5.00@120.0  0.0% THD assumed
+         2  unknown~thd        SUSPECT       0.0%   20.00     0.00  36.00     0.00@0.0  23.33@0.0  23.33@240.0  23.33@120.0  THD only
+         3  no-l3~balanced     ok            0.0%   20.00     0.00   0.00     0.00@0.0   9.00@0.0   9.00@240.0   9.00@120.0  0.0% THD assumed
+         4  balanced~lopsided  ok            0.0%   20.00     0.00   0.00     0.00@0.0   9.00@0.0   9.00@240.0   9.00@120.0  0.0% THD assumed
+         -  no-l3~no-l2        INCOMPLETE       -   20.00        -      -            -  30.00@0.0   5.00@240.0      missing
+         -  no-l2~unknown      INCOMPLETE       -   20.00        -      -            -   7.00@0.0      missing   7.00@120.0
+         -  only-l1~no-l2      INCOMPLETE       -   20.00        -      -            -   8.00@0.0      missing      missing
+         -  unknown~no-l3      INCOMPLETE       -   20.00        -      -            -          -            -            -  the card answered with status 404
+
+      8 racks: 1 over, 1 suspect, 2 ok, 4 incomplete.
+      Recheck: 3 of 7 completed.
+      Currents are RMS amps, and angles are the fundamental's. WORST is the most that NEUTRAL could be.
+
+      """
+    expect run.exit_code == 1 and run.stderr == "" and Peers.requests == 15
+  })
+}
+
+test "the longest wait is kept, and the exit code follows the final rows" {
+  with_inventory([card_json("east", ["no-l3~balanced"])], () => {
+    run = scenarios.start_command("--recheck 600 racks.json")
+    expect run.wait_for_exit(601s) is none and Peers.requests == 1 and run.stdout() == ""
+    expect run.wait_for_exit(1s) == 0 and run.stdout().contains("Recheck: 1 of 1 completed.")
+  })
+}
+
+test "a suspect is complete, so it isn't rechecked or waited for" {
+  with_inventory([card_json("east", ["thd~balanced", "garbled~balanced"])], () => {
+    run = scenarios.start_command("--recheck 600 racks.json")
+    expect run.wait_for_exit(2s) == 3 and Peers.requests == 2
+    expect run.stdout().contains("2 suspect, 0 ok, 0 incomplete.\nRecheck: 0 of 0 completed.\n")
+  })
+}
+
+test "a recheck of cards that are still switched off only adds its line to the report" {
+  (options, cards, counts): (Str, List<Text>, Str) = each(
+    ("--recheck 0", [switched_off_json(1, ["A01"])], "0 of 1"),
+    (
+      "--recheck 1",
+      [switched_off_json(1, ["A01", "A02", "A03"]), switched_off_json(2, ["B01", "B02"])],
+      "0 of 5",
+    ),
+    (
+      "--assume-thd 40 --recheck 2",
+      [assuming(switched_off_json(1, ["A01", "A02"]), "A01", "12.5")],
+      "0 of 2",
+    ),
+  )
+
+  with_inventory(cards, () => {
+    plain = run_command("racks.json").stdout
+    run = run_command("{options} racks.json")
+    expect not plain.contains("Recheck")
+    expect run.stdout == plain.replace("Currents", "Recheck: {counts} completed.\nCurrents")
+    expect run.exit_code == 3 and run.stderr == ""
+  })
+}
+
+test "a bad --recheck is refused before any card is asked" {
+  seconds = each("601", "1.5", "-1", "5s", "x", "99999999999999999999")
+  with_inventory([card_json("east", ["balanced"])], () => {
+    run = run_command("--recheck {seconds} racks.json")
+    expect run.stderr.contains("--recheck")
+    expect run.exit_code == 2 and run.stdout == "" and Peers.requests == 0
+  })
+}
+
+test "a bad inventory is refused without waiting for a recheck" {
+  with_inventory([card_json("east", ["A01"]), card_json("west", ["A01"])], () => {
+    run = scenarios.start_command("--recheck 600 racks.json")
+    expect run.wait_for_exit(1s) == 2 and run.stdout() == "" and run.stderr().contains("A01")
+  })
+}
+
+test "whatever fails, a recheck never joins two answers into a complete rack" {
+  with_inventory([card_json("east", ["no-l3~no-l2"])], () => {
+    run = simulate(() => run_command("--recheck 1 racks.json"))
+    expect run.exit_code != 0 and not run.stdout.contains("0 incomplete")
+  })
 }

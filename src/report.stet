@@ -3,6 +3,7 @@ import unicode
 import ./card
 import ./harmonics { Neutral, Phase, Thd }
 import ./phasor { Amps, Degrees }
+import ./poll { Recheck }
 import ./ranking { Finding, Status }
 
 type Tenths = Decimal(1)
@@ -68,7 +69,7 @@ spec fn shows(cells: [Text], finding: Finding) -> Bool {
   }
 }
 
-pub fn render(ranked: [Finding]) -> Text {
+pub fn render(ranked: [Finding], recheck: Recheck? = none) -> Text {
   // The report begins with a table that has, below its heading, just one row for each finding.
   claim any unicode.format_table(rows, _) returned laid_out {
     result.starts_with(laid_out)
@@ -78,7 +79,9 @@ pub fn render(ranked: [Finding]) -> Text {
 
   var rows: List<List<Text>> = [heading]
   for index, finding in ranked { rows.push(row(index + 1, finding)) }
-  "{unicode.format_table(rows, alignments)}\n{summary(ranked)}\n{legend}\n"
+  recheck_line =
+    recheck.map(counts => "Recheck: {counts.completed} of {counts.incomplete} completed.\n") else ""
+  "{unicode.format_table(rows, alignments)}\n{summary(ranked)}\n{recheck_line}{legend}\n"
 }
 
 fn row(rank: Int, finding: Finding) -> List<Text> {
