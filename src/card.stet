@@ -20,7 +20,16 @@ pub data Reading { l1: Phase?, l2: Phase?, l3: Phase? }
 
 pub type Answer = reading(Reading) | failed(reason: Text)
 
+pub spec fn has_every_phase(answer: Answer) -> Bool {
+  answer is :reading(reading)
+    and reading.l1 is not none
+    and reading.l2 is not none
+    and reading.l3 is not none
+}
+
 pub fn Answer.is_complete(self) -> Bool {
+  claim result == has_every_phase(self)
+
   self is :reading(Reading { l1: some(_), l2: some(_), l3: some(_) })
 }
 

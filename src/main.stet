@@ -69,6 +69,11 @@ fn ranked_findings(polled: [poll.Polled], default_thd: Thd) -> List<Finding> {
   claim is_permutation(result.map(finding => finding.rack), polled.map(entry => entry.rack))
   claim ranking.is_ranked(result)
   claim assumes(result, default_thd)
+  claim every finding in result {
+    any entry in polled {
+      entry.rack == finding.rack and identical(entry.answer, finding.answer)
+    }
+  }
 
   findings = polled.map(entry => ranking.assess(entry, default_thd))
   ranked = ranking.rank(findings)
@@ -89,6 +94,18 @@ fn survey(cards: [inventory.Card], default_thd: Thd, recheck_wait: Duration?) ->
         and assumes(ranked, default_thd)
         and result == outcome_of(ranked)
     }
+  }
+
+  // The report is made from the answers and the counts that polling ended with.
+  claim before ranked_findings(polled, _) {
+    any poll.poll(_, _) returned results { identical(polled, results.polled) }
+  }
+
+  claim before report.render(ranked, recheck) {
+    (any ranked_findings(_, _) returned findings { identical(ranked, findings) })
+      and any poll.poll(_, wait) returned results {
+        wait == recheck_wait and recheck == results.recheck
+      }
   }
 
   // The pool is quiet because the report already says why a card didn't answer.

@@ -1,7 +1,7 @@
 // Polls all of the cards at once, each under its own request limit.
 import semaphore
 import tasks
-import ./card { Answer, Outage }
+import ./card { Answer, Outage, has_every_phase }
 import ./inventory { Card, Rack }
 import ./limiter { Cap, Limiter, Turn }
 
@@ -67,7 +67,27 @@ pub fn poll(cards: [Card], recheck_wait: Duration? = none) -> Results {
     result.polled.map(entry => entry.rack) == cards.flat_map(source => source.racks)
   }
 
+  // Without a wait there's one round, and with one the answers are those that the recheck left.
+  claim poll_round.calls.size <= if recheck_wait is none { 1 } else { 2 }
+  claim if succeeds and recheck_wait is none {
+    result.recheck is none and any poll_round(_) returned round { identical(result.polled, round) }
+  }
+
+  claim before recheck_incomplete(of_cards, first, wait) {
+    identical(of_cards, cards)
+      and wait == recheck_wait
+      and any poll_round(_) returned round { identical(first, round) }
+  }
+
+  claim if succeeds and recheck_wait is not none {
+    any recheck_incomplete(_, last_answers, _) returned recheck {
+      identical(result.polled, last_answers) and result.recheck == recheck
+    }
+  }
+
   // Both rounds share the limiters, so a card that's busy, paused, closed or frozen stays that way.
+  claim LimiterMap.new.calls.size <= 1
+
   with Limiters = LimiterMap.new(cards, Clock.monotonic()),
       Connections = semaphore.Semaphore.new(max_connections) {
     var polled = poll_round(cards)
@@ -77,22 +97,65 @@ pub fn poll(cards: [Card], recheck_wait: Duration? = none) -> Results {
   }
 }
 
+spec fn phase_count(answer: Answer) -> Int {
+  :reading(reading) = answer else return 0
+  [reading.l1, reading.l2, reading.l3].count(phase => phase is not none)
+}
+
+// A rack's answer is its first, or else a complete one from `second` in place of an incomplete one.
+spec fn is_filled_in(final: [Polled], first: [Polled], second: [Polled]) -> Bool {
+  final.size == first.size and every i, entry in final {
+    entry.rack == first[i].rack
+      and (identical(entry.answer, first[i].answer)
+        or (not has_every_phase(first[i].answer)
+          and has_every_phase(entry.answer)
+          and any again in second {
+            again.rack.name == entry.rack.name and identical(again.answer, entry.answer)
+          }))
+  }
+}
+
 fn recheck_incomplete(cards: [Card], edit polled: List<Polled>, wait: Duration) -> Recheck {
+  claim polled.map(entry => entry.rack) == (old polled).map(entry => entry.rack)
+
+  // No complete reading changes, and no rack loses a phase.
+  claim every i, first in old polled {
+    phase_count(polled[i].answer) >= phase_count(first.answer)
+      and if phase_count(first.answer) == 3 { identical(polled[i].answer, first.answer) }
+  }
+
+  claim identical(polled, old polled)
+    or any poll_round(_) returned second { is_filled_in(polled, old polled, second) }
+
+  // It goes back once, after the wait, and only if a rack is incomplete.
+  claim poll_round.calls.size <= 1
+  claim before poll_round(_) { sleep(wait) returned _ }
+  claim if (old polled).all(entry => has_every_phase(entry.answer)) {
+    sleep never called and poll_round never called
+  } else {
+    fails or poll_round returned _
+  }
+
+  claim if succeeds {
+    result.incomplete == (old polled).count(entry => not has_every_phase(entry.answer))
+      and result.incomplete - result.completed
+        == polled.count(entry => not has_every_phase(entry.answer))
+  }
+
   incomplete = polled.count(entry => not entry.answer.is_complete())
   if incomplete == 0 { return Recheck { incomplete, completed: 0 } }
 
-  if tasks.sleep(wait) is not :woke { fail NoAnswer {} }
+  sleep(wait)
   fill_in(edit polled, poll_round(with_only_incomplete_racks(cards, polled)))
   still_incomplete = polled.count(entry => not entry.answer.is_complete())
   Recheck { incomplete, completed: incomplete - still_incomplete }
 }
 
 fn with_only_incomplete_racks(cards: [Card], polled: [Polled]) -> List<Card> {
-  names = Set.of(polled.filter_map(entry => if entry.answer.is_complete() {
-    none
-  } else {
-    entry.rack.name
-  }))
+  var names = Set<Text>()
+  for entry in polled {
+    if not entry.answer.is_complete() { names.add(entry.rack.name) }
+  }
 
   cards.map(source => Card { ..source, racks: source.racks.filter(rack => names.has(rack.name)) })
 }
@@ -100,6 +163,8 @@ fn with_only_incomplete_racks(cards: [Card], polled: [Polled]) -> List<Card> {
 // An answer is replaced whole or not at all, since phases from different moments don't add up to a
 // current that the neutral ever carried.
 fn fill_in(edit polled: List<Polled>, rechecked: [Polled]) {
+  claim is_filled_in(polled, old polled, rechecked)
+
   by_name = Map.of(rechecked, entry => (entry.rack.name, entry.answer))
   for edit entry in polled {
     second = by_name.get(entry.rack.name) else continue
@@ -232,7 +297,7 @@ fn ask_in_turn(source: Card, rack: Rack) -> card.Reply? {
   loop {
     match Limiters.turn(source.address, Clock.monotonic()) {
       :now => break
-      :after(delay) => if tasks.sleep(delay) is not :woke { fail NoAnswer {} }
+      :after(delay) => sleep(delay)
       :closed => return none
     }
   }
@@ -241,4 +306,9 @@ fn ask_in_turn(source: Card, rack: Rack) -> card.Reply? {
   reply = semaphore.with_permit(Connections, () => card.ask(source.site, rack.name))
   Limiters.record(source.address, Clock.monotonic(), reply.cap, reply.pause)
   reply
+}
+
+// Fails if the wait is cut short.
+fn sleep(time: Duration) {
+  if tasks.sleep(time) is not :woke { fail NoAnswer {} }
 }

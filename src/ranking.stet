@@ -1,5 +1,5 @@
 // Judges each rack's neutral against its rating, and ranks the racks.
-import ./card { Answer }
+import ./card { Answer, has_every_phase }
 import ./harmonics { Neutral, Thd }
 import ./inventory { Rack }
 import ./phasor { Amps }
@@ -16,13 +16,6 @@ pub type Finding {
 }
   claim (@neutral is not none) == has_every_phase(@answer)
   claim identical(@neutral, neutral_of(@answer, @assumed_thd))
-
-spec fn has_every_phase(answer: Answer) -> Bool {
-  answer is :reading(reading)
-    and reading.l1 is not none
-    and reading.l2 is not none
-    and reading.l3 is not none
-}
 
 pub fn assess(polled: Polled, default_thd: Thd) -> Finding {
   claim result.rack == polled.rack and identical(result.answer, polled.answer)
