@@ -20,19 +20,22 @@ type FakeSeconds = Int where 1 <= it <= 3
 type FakeRackCount = Int where 1 <= it <= 8
 type Delay = Int where 0 <= it <= 1500
 type FrozenSeconds = Int where 1 <= it <= 60
+type SilentSeconds = Int where 0 <= it <= 5
 
 type AnnouncedLimit = Int where 0 <= it <= 6
 
 // What a card's clock shows, in seconds since 1970. It needn't agree with the survey's.
 type CardTime = Int where 0 <= it <= 4_000_000_000
 
-table FakeStatus | code: Int {
-  ok             | 200
-  moved          | 307
-  not_found      | 404
-  timed_out      | 408
-  too_many       | 429
-  unavailable    | 503
+table FakeStatus  | code: Int {
+  ok              | 200
+  moved           | 307
+  not_found       | 404
+  timed_out       | 408
+  too_many        | 429
+  bad_gateway     | 502
+  unavailable     | 503
+  gateway_timeout | 504
 }
 
 type FakeBody = whole | not_json | broken_off | stalled | trickling
@@ -44,7 +47,10 @@ data Mixture {
   retry_after: FakeSeconds? = none,
   clock: CardTime? = none,  // A card with a clock sends a Date, and gives its pause as a date.
   body: FakeBody = :whole,
+  after: SilentSeconds = 0,
 }
+
+type Drop = close | reset | close_in_headers
 
 // How a card treats one request.
 type Behavior =
@@ -52,6 +58,7 @@ type Behavior =
   | leave_out_l2
   | busy(FakeLimit)
   | busy_and_drop
+  | drop(Drop, after: SilentSeconds)
   | refuse(retry_after: FakeSeconds)
   | refuse_and_break_off(retry_after: FakeSeconds)
   | hang
@@ -83,6 +90,7 @@ type FakeCard {
   paused_until_ms: Int = 0,
   answering_until_ms: Int = 0,
   frozen_until_ms: Int = 0,
+  has_stopped_answering: Bool = false,
   arrivals_ms: List<Int> = [],
 }
 
@@ -115,6 +123,10 @@ fn FakeCard.receive(edit self, sent_ms: Int, rack: Str) -> List<Step> {
   behavior = @script.behaviors.get(@arrivals_ms.size) else :answer(0)
   if behavior is :freeze(seconds) { @frozen_until_ms = sent_ms + seconds * 1000 }
 
+  // It may be frozen behind a proxy, and would then read this request together with the last.
+  expect not @has_stopped_answering
+  @has_stopped_answering = behavior.attempt() is :unanswered
+
   at_ms = max(sent_ms, @frozen_until_ms)
   @arrivals_ms.push(at_ms)
   expect @arrivals_ms.count(earlier => at_ms - earlier < @script.seconds * 1000) <= @limit_in_force
@@ -136,6 +148,12 @@ fn FakeCard.receive(edit self, sent_ms: Int, rack: Str) -> List<Step> {
       @limit_in_force = 1
       [Step { action: :close }]
     }
+    :drop(how, seconds) => {
+      @limit_in_force = 1
+      end = Step { after_ms: seconds * 1000, action: if how is :reset { :reset } else { :close } }
+      if how is :close_in_headers { return [test_peers.send(0, "HTTP/1.1 200 X\r\n"), end] }
+      [end]
+    }
     :refuse(seconds) => {
       @paused_until_ms = at_ms + seconds * 1000
       response(429, "retry-after: {seconds}\r\n", "")
@@ -153,8 +171,10 @@ fn FakeCard.receive(edit self, sent_ms: Int, rack: Str) -> List<Step> {
     }
     :respond(mixture) => {
       @limit_in_force = mixture.next_limit(@script.limit)
-      @paused_until_ms = at_ms + (mixture.retry_after else 0) * 1000
-      mixture.steps(rack)
+      @paused_until_ms = at_ms + (mixture.after + (mixture.retry_after else 0)) * 1000
+      var steps = mixture.steps(rack)
+      steps[0].after_ms = mixture.after * 1000
+      steps
     }
   }
 }
@@ -256,7 +276,10 @@ fn Behavior.attempt(self) -> Attempt {
     :leave_out_l2 => :read(false)
     :freeze(seconds) if seconds < 30 => :read(true)
     :freeze(_) | :hang => :unanswered
-    :busy_and_drop | :refuse(_) | :refuse_and_break_off(_) => :retry
+    :respond(Mixture { status: :gateway_timeout, .. }) => :unanswered
+    :respond(mixture) if mixture.status.code >= 500 and mixture.after >= 3 => :unanswered
+    :drop(_, seconds) if seconds >= 3 => :unanswered
+    :busy_and_drop | :drop(_, _) | :refuse(_) | :refuse_and_break_off(_) => :retry
     :respond(Mixture { status: :ok, body: :whole, .. }) => :read(true)
     :redirect | :respond(Mixture { status: :moved | :not_found, .. }) => :give_up
     :respond(_) => :retry
@@ -464,6 +487,42 @@ test "a card that gives no response in 30 s isn't asked again, and loses only it
   expect got.answers[..4]
     == [expected(0), :failed("no response in time"), stopped_answering, stopped_answering]
   expect got.answers[4..] == [expected(4), expected(5)] and got.arrivals_ms[0].size == 2
+}
+
+test "a card that a proxy gave up on isn't asked again, and loses only its unread racks" {
+  failure = each(
+    Behavior.respond(Mixture { status: :gateway_timeout, after: each(0, 5) }),
+    :respond(Mixture { status: each(:bad_gateway, :unavailable), after: each(3, 5) }),
+    :drop(each(Drop.all), each(3, 5)),
+  )
+  scripts = [
+    Script { limit: 1, seconds: 1, racks: 4, behaviors: [:answer(0), failure] },
+    Script { limit: 1, seconds: 3, racks: 4 },
+  ]
+
+  got = run(scripts, recheck_wait: each(none, 600s))
+  expect got.answers[0] == expected(0) and got.arrivals_ms[0].size == 2
+  expect got.answers[1] is :failed(reason) and not reason.starts_with("not asked")
+  expect got.answers[2..]
+    == [stopped_answering, stopped_answering] + List.filled_by(4, i => expected(4 + i))
+}
+
+test "a quicker failure is tried again, and so is a slow one that's neither a 5xx nor a drop" {
+  failure = each(
+    Behavior.respond(Mixture { status: each(:bad_gateway, :unavailable), after: 2 }),
+    :drop(each(Drop.all), 2),
+    :respond(Mixture { status: each(:timed_out, :too_many), after: 5 }),
+    :respond(Mixture { body: each(:not_json, :broken_off), after: 5 }),
+  )
+  got = run([Script { limit: 4, seconds: 1, racks: 2, behaviors: [failure, failure] }])
+  expect got.answers == [expected(0), expected(1)] and got.arrivals_ms[0].size == 4
+}
+
+test "a wait for a connection doesn't make a quick failure a slow one" {
+  slow = List.filled(128, Script { limit: 1, seconds: 1, racks: 1, behaviors: [:freeze(10)] })
+  failure = each(Behavior.busy_and_drop, :respond(Mixture { status: :unavailable }))
+  got = run(slow + [Script { limit: 1, seconds: 2, racks: 1, behaviors: [failure] }])
+  expect got.answers[128] == expected(128) and got.arrival_seconds(128) == [11, 13]
 }
 
 test "an attempt is given 30 s in all, however the card drags its body out" {
