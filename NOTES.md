@@ -1,15 +1,12 @@
 # Notes
 
 ## Open questions
-1. **Should a recheck ask a card that stopped answering, or that closed?** It doesn't, since either
-   could break rule 1: a frozen card may still hold the first request, and a limit of 0 was never
-   lifted. Their incomplete racks keep their first rows, and count in the `Recheck:` line.
-2. **Should a recheck ask a card whose Retry-After of over five minutes has passed by then?** It
-   doesn't: that card was given up on for the whole survey.
+None.
 
 ## Rules that must always hold
 1. No card reads more requests in a window than its own limit, which is lower while it's busy. That
-   holds even if it freezes and then reads all that's waiting, and across a recheck.
+   holds even if it freezes and then reads all that's waiting, and across a recheck. README.md's
+   "Limits" gives the cards and proxies that the survey can't keep this for.
 2. Neither NEUTRAL nor WORST is larger than the sum of L1 to L3 as shown. FUNDAMENTAL is no larger
    than the sum of the three fundamentals.
 3. Every angle is at least 0° and less than 360°.
@@ -24,6 +21,7 @@
 9. Harmonics never make NEUTRAL less than FUNDAMENTAL, or a complete rack incomplete.
 10. A recheck never changes a complete rack's reading, and never loses a phase from a row.
 11. A row's phases all come from one answer of its card.
+12. Once a card counts as having stopped answering, it gets no further request, even in a recheck.
 
 ## Other rules
 - Readings and phasor sums are rounded to the nearest 0.01 A, and a sum of 0 A has the angle 0°.
@@ -43,8 +41,8 @@
 - The phases of an incomplete rack are shown with their harmonics too, given or assumed, but its row
   doesn't say where they came from.
 - A rack gets up to three attempts. It's tried again after a failed or dropped connection, a 408,
-  429 or 5xx, or a 200 whose body breaks off or isn't JSON. If none gives a reading, its row is
-  incomplete and says why.
+  429 or 5xx, or a 200 whose body breaks off or isn't JSON, unless the card has stopped answering.
+  If none gives a reading, its row is incomplete and says why.
 - `--recheck SECONDS` waits that long after the last card has been polled, and then gives each
   incomplete rack up to three new attempts. With no incomplete rack, it doesn't wait. SECONDS
   can't have a decimal point, even as `5.0`.
@@ -56,13 +54,17 @@
   be asked again. Its numbers have no commas.
 - An attempt has 30 s in all, of which connecting may take 5 s, and a TLS handshake another 10 s. A
   body that hasn't ended by then counts as broken off.
-- A card that was sent a request, and hasn't given a response's headers in that time, isn't asked
-  again, even in a recheck. That rack says `no response in time`, and the later ones say
-  `not asked, because the card stopped answering`.
+- A card has stopped answering if it was sent a request, and hasn't given a response's headers in
+  that time. That rack says `no response in time`. So has one that gives a 504, or any other 5xx or
+  a dropped connection 3 s or more into an attempt, and that rack keeps its reason. The later ones
+  say `not asked, because the card stopped answering`.
+- Those 3 s include connecting, but no wait for a turn or for one of the 128 connections. A 5xx is
+  timed by its response's first byte, however slow its body is. A dropped TLS handshake, and headers
+  that break off or are malformed, count as a dropped connection. A body that breaks off doesn't.
 - A card is given up on when all three of a rack's attempts fail to connect: refused, no route,
   timed out, an unknown host or a bad certificate. That rack keeps its last reason, and the later
   ones say at once `not asked, because the card couldn't be reached`. Any other failure of three
-  attempts affects only its own rack, even a TLS handshake that the card drops or rejects.
+  attempts affects only its own rack, even a TLS handshake that the card soon drops or rejects.
   A recheck tries such a card afresh, and gives up on it by the same rule.
 - A row's reason names no setting of the HTTP library. A connection that times out says
   `not sent, because the connection timed out`, and a redirect whose body stalls says

@@ -13,6 +13,9 @@ const connect_timeout = 5s
 // A card that asks for a longer wait is given up on, so that it can't hold up the whole report.
 const longest_pause = 5m
 
+// A proxy hides a frozen card behind a failure of its own, which takes at least this long to come.
+const proxy_patience = 3s
+
 const broke_off = "the card's answer broke off"
 
 // A phase is none if the card left it out, or gave something that can't be a measurement.
@@ -47,6 +50,13 @@ pub data Reply {
   outage: Outage? = none,
 }
 
+// For an attempt that ended after `elapsed`, with no headers to show for it.
+spec fn has_stopped_answering(sent: web.SendResult, elapsed: Duration) -> Bool {
+  is_dropped = sent is :lost(_) | :not_sent(:peer_closed)
+  is_5xx = sent.status() is some(500..=599)
+  sent is :timed_out or sent.status() is some(504) or ((is_dropped or is_5xx) and elapsed >= 3s)
+}
+
 // Sends one request at most. The client would resend by itself if a pooled connection dropped, and
 // the limiter wouldn't hear of that, so each request has a connection of its own.
 pub fn ask(site: web.Site, rack: Str) -> Reply {
@@ -57,24 +67,32 @@ pub fn ask(site: web.Site, rack: Str) -> Reply {
     result.cap == reply.cap
       and result.pause == reply.pause
       and result.is_worth_retrying == reply.is_worth_retrying
+      and result.outage == reply.outage
   }
 
   // With no headers to go by, a card is asked again only if the request never left or the
-  // connection has ended. Any other request may still be waiting, or have had an unseen answer.
+  // connection soon ended. Any other request may still be waiting, or have had an unseen answer.
   claim interpret returned _ or any web.Client.open(_, _, _, _) failed sent {
-    if sent is :not_sent(_) | :invalid(_) | :lost(_) {
-      result.cap is :unknown and result.is_worth_retrying
-    } else {
-      result.cap is :announced(0) and not result.is_worth_retrying
+    any without_headers(_, elapsed) returned _ {
+      (result.outage is :silent) == has_stopped_answering(sent, elapsed)
+        and if sent is :not_sent(_) | :invalid(_) | :lost(_) and result.outage is not :silent {
+          result.cap is :unknown and result.is_worth_retrying
+        } else {
+          result.cap is :announced(0) and not result.is_worth_retrying
+        }
     }
   }
 
+  // A card that has stopped answering gets no further request, for this rack or any other.
+  claim if result.outage is :silent { result.cap is :announced(0) and not result.is_worth_retrying }
+
+  start = Clock.monotonic()
   api = web.Client { site, timeout, network: web.Network { reuse: :never, connect_timeout } }
 
   // The card's limit and Retry-After have to be seen even if the body breaks off. `open` gives the
   // headers of a 2xx before its body, and truncate_body keeps those of a 4xx or 5xx.
   var call = api.open("/racks/{rack}", web.Request { truncate_body: true }, timeout) catch sent {
-    :response(response) = sent else return without_headers(sent)
+    :response(response) = sent else return without_headers(sent, Clock.monotonic() - start)
     return interpret(response, Clock.now())
   }
 
@@ -89,14 +107,15 @@ pub fn ask(site: web.Site, rack: Str) -> Reply {
 // No later request is known to be allowed in two cases. A frozen card may still hold a request that
 // got no response, and would read it together with the next. And the client gives only the status
 // of a redirect whose body breaks off, though its headers may have announced a limit of 0.
-fn without_headers(sent: web.SendResult) -> Reply {
-  may_ask_again = sent is :not_sent(_) | :invalid(_) | :lost(_)
+fn without_headers(sent: web.SendResult, elapsed: Duration) -> Reply {
+  outage = outage_shown_by(sent, elapsed)
+  may_ask_again = sent is :not_sent(_) | :invalid(_) | :lost(_) and outage is not :silent
   Reply {
     answer: :failed(reason_for(sent)),
     is_worth_retrying: may_ask_again,
     cap: if may_ask_again { :unknown } else { :announced(0) },
     pause: 0s,
-    outage: outage_shown_by(sent),
+    outage,
   }
 }
 
@@ -110,10 +129,23 @@ fn reason_for(sent: web.SendResult) -> Text {
   }
 }
 
-table outage_shown_by(sent: web.SendResult) -> Outage? {
-  :timed_out => :silent
-  :not_sent(:refused(_) | :timed_out | :untrusted(_)) => :unreachable
-  else       => none
+fn outage_shown_by(sent: web.SendResult, elapsed: Duration) -> Outage? {
+  match sent {
+    :timed_out => :silent
+    :lost(_) | :not_sent(:peer_closed) if elapsed >= proxy_patience => :silent
+    :not_sent(:refused(_) | :timed_out | :untrusted(_)) => :unreachable
+    else => outage_behind(try sent.status(), elapsed)
+  }
+}
+
+// The status may be a proxy's, which has left the request with a frozen card.
+fn outage_behind(status: u16, elapsed: Duration) -> Outage? {
+  if status == 504 or (status is 500..=599 and elapsed >= proxy_patience) { :silent } else { none }
+}
+
+// How far into the attempt a response began. A slow body doesn't make a quick failure a slow one.
+fn time_to_begin(response: web.Response) -> Duration {
+  response.timing.connect + response.timing.handshake + response.timing.first_byte
 }
 
 fn read_body(edit call: web.Call) -> List<u8> {
@@ -170,14 +202,20 @@ fn interpret(response: web.Response, now: Moment) -> Reply {
   claim result.pause <= 5m or result.cap is :announced(0)
 
   claim if result.answer is :reading(_) { response.status == 200 and not result.is_worth_retrying }
-  claim if result.answer is :failed(_) {
+  claim (result.outage is :silent)
+    == (response.status == 504 or (500 <= response.status <= 599 and time_to_begin(response) >= 3s))
+  claim if result.answer is :failed(_) and result.outage is not :silent {
     result.is_worth_retrying
       == (response.status is 200 | 408 | 429 or 500 <= response.status <= 599)
   }
 
   answer = answer_in(response)
-  is_worth_retrying = answer is :failed(_) and response.status is 200 | 408 | 429 | 500..=599
   pause = pause_in(response, now)
+  if outage_behind(response.status, time_to_begin(response)) is some(outage) {
+    return Reply { answer, is_worth_retrying: false, cap: :announced(0), pause, outage }
+  }
+
+  is_worth_retrying = answer is :failed(_) and response.status is 200 | 408 | 429 | 500..=599
   cap = if pause > longest_pause { Cap.announced(0) } else { cap_in(response) }
   Reply { answer, is_worth_retrying, cap, pause }
 }

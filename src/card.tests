@@ -182,8 +182,28 @@ test "a rack that the card doesn't know isn't retried" {
 test "only a 408, a 429 and a 5xx are retried, of the statuses that give no reading" {
   status = u16(each(201..600))
   reply = ask_card(web.reply(status, one_phase))
-  expect reply.answer == :failed("the card answered with status {status}") and reply.cap == :unknown
-  expect reply.is_worth_retrying == (status == 408 or status == 429 or status >= 500)
+  expect reply.answer == :failed("the card answered with status {status}")
+  expect reply.cap == if status == 504 { :announced(0) } else { :unknown }
+  expect reply.is_worth_retrying
+    == (status == 408 or status == 429 or (status >= 500 and status != 504))
+}
+
+test "a 5xx is slow from 3 s into the attempt, counting the time to connect" {
+  (first_byte, outage): (Duration, Outage?) = each((999_999us, none), (1s, :silent))
+  timing = web.Timing { connect: 1s, handshake: 1s, first_byte }
+  reply = ask_card(:response(web.Response { status: each(500, 503, 599), timing }))
+  expect reply.outage == outage and reply.is_worth_retrying == (outage is none)
+}
+
+test "so is a dropped connection, or a 5xx whose headers can't be seen" {
+  sent: web.SendResult = each(
+    :lost(each(:no_response, :bad_headers)),
+    :not_sent(:peer_closed),
+    :too_large(503, :headers),
+  )
+  expect without_headers(sent, 2_999_999us).outage is none
+  expect without_headers(sent, 3s).outage == :silent
+  expect without_headers(:too_large(504, :headers), 0s).outage == :silent
 }
 
 test "a limit counts even if it comes with a body that isn't JSON" {

@@ -241,7 +241,7 @@ fn read_rack(source: Card, rack: Rack) -> Outcome {
     any card.ask(_, _) returned reply { identical(reply.answer, result.answer) }
   }
 
-  // A card is given up on exactly when it gives no response, or three attempts all fail to connect.
+  // A card is given up on exactly when it stops answering, or three attempts all fail to connect.
   claim if succeeds {
     (result.outage is :silent) == any card.ask(_, _) returned reply { reply.outage is :silent }
   }
