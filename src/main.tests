@@ -26,18 +26,30 @@ fn fifth_at(degrees: Int) -> Text {
   `"harmonics":[{"order":5,"amps":12,"degrees":` + "{degrees}\}]"
 }
 
+// Gives each phase a THD beside its list.
+fn with_thd(phases: Str, percent: Str) -> Text {
+  phases.replace(`"harmonics"`, `"thd_percent":` + percent + `,"harmonics"`)
+}
+
+const thirds = with_each_phase(`"harmonics":[{"order":3,"amps":12,"degrees":0}]`)
+const fifths = balanced_with(fifth_at(0), fifth_at(120), fifth_at(240))
+
 table phases_of(rack: Str) -> Text? {
-  "balanced" => `{"L1":{"amps":9,"degrees":0},"L2":{"amps":9,"degrees":-120},"L3":{"amps":9,"degrees":120}}`
-  "lopsided" => `{"L1":{"amps":30,"degrees":0},"L2":{"amps":5,"degrees":240},"L3":{"amps":5,"degrees":480}}`
-  "no-l3"    => `{"L1":{"amps":30,"degrees":0},"L2":{"amps":5,"degrees":240}}`
-  "no-l2"    => `{"L1":{"amps":7,"degrees":0},"L3":{"amps":7,"degrees":120}}`
-  "only-l1"  => `{"L1":{"amps":8,"degrees":0}}`
-  "third"    => with_each_phase(`"harmonics":[{"order":3,"amps":12,"degrees":0}]`)
-  "fifth"    => balanced_with(fifth_at(0), fifth_at(120), fifth_at(240))
-  "silent"   => with_each_phase(`"harmonics":null`)
-  "thd"      => with_each_phase(`"thd_percent":60`)
-  "garbled"  => with_each_phase(`"thd_percent":"60"`)
-  else       => none
+  "balanced"   => `{"L1":{"amps":9,"degrees":0},"L2":{"amps":9,"degrees":-120},"L3":{"amps":9,"degrees":120}}`
+  "lopsided"   => `{"L1":{"amps":30,"degrees":0},"L2":{"amps":5,"degrees":240},"L3":{"amps":5,"degrees":480}}`
+  "no-l3"      => `{"L1":{"amps":30,"degrees":0},"L2":{"amps":5,"degrees":240}}`
+  "no-l2"      => `{"L1":{"amps":7,"degrees":0},"L3":{"amps":7,"degrees":120}}`
+  "only-l1"    => `{"L1":{"amps":8,"degrees":0}}`
+  "third"      => thirds
+  "fifth"      => fifths
+  "empty-60"   => with_thd(with_each_phase(`"harmonics":[]`), "60")
+  "third-70"   => with_thd(thirds, "70")
+  "fifth-61"   => with_thd(fifths, "61")
+  "fifth-61.1" => with_thd(fifths, "61.1")
+  "silent"     => with_each_phase(`"harmonics":null`)
+  "thd"        => with_each_phase(`"thd_percent":60`)
+  "garbled"    => with_each_phase(`"thd_percent":"60"`)
+  else         => none
 }
 
 Cards is Peers {
@@ -112,6 +124,27 @@ test "harmonics come from a list, a THD or an assumed THD" {
          3  thd      SUSPECT    0.0%   30.00     0.00  36.00     0.00@0.0  23.33@0.0  23.33@240.0  23.33@120.0  THD only
          4  fifth    ok         0.0%   30.00     0.00   0.00     0.00@0.0  23.33@0.0  23.33@240.0  23.33@120.0
          5  silent   ok         0.0%   30.00     0.00  30.00     0.00@0.0  22.37@0.0  22.37@240.0  22.37@120.0  50.0% THD assumed
+
+      5 racks: 1 over, 2 suspect, 2 ok, 0 incomplete.
+      Currents are RMS amps, and angles are the fundamental's. WORST is the most that NEUTRAL could be.
+
+      """
+    expect run.exit_code == 1 and run.stderr == ""
+  })
+}
+
+test "a THD that exceeds its list by more than 0.20 A counts, and an assumed one never does" {
+  east = card_json("east", ["empty-60", "third-70", "fifth-61", "fifth-61.1", "fifth"])
+    .replace(`"neutral_rating_amps":20`, `"neutral_rating_amps":30`)
+  with_inventory([east], () => {
+    run = run_command(each("", "--assume-thd 500 ") + "racks.json")
+    expect run.stdout == """
+      RANK  RACK        STATUS     LOAD  RATING  NEUTRAL  WORST  FUNDAMENTAL         L1           L2           L3
+         1  third-70    OVER     120.0%   30.00    36.00  42.00     0.00@0.0  24.42@0.0  24.42@240.0  24.42@120.0  THD exceeds its list
+         2  fifth-61.1  SUSPECT    0.0%   30.00     0.00  36.66     0.00@0.0  23.44@0.0  23.44@240.0  23.44@120.0  THD exceeds its list
+         3  empty-60    SUSPECT    0.0%   30.00     0.00  36.00     0.00@0.0  23.33@0.0  23.33@240.0  23.33@120.0  THD exceeds its list
+         4  fifth-61    ok         0.0%   30.00     0.00   0.00     0.00@0.0  23.33@0.0  23.33@240.0  23.33@120.0
+         5  fifth       ok         0.0%   30.00     0.00   0.00     0.00@0.0  23.33@0.0  23.33@240.0  23.33@120.0
 
       5 racks: 1 over, 2 suspect, 2 ok, 0 incomplete.
       Currents are RMS amps, and angles are the fundamental's. WORST is the most that NEUTRAL could be.
