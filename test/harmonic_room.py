@@ -69,19 +69,27 @@ def phasor_sum(currents):
     return sum(cmath.rect(scaled(c["amps"]), math.radians(c["degrees"] % 360)) for c in currents)
 
 
+def thd_current(phase, thd):
+    return divide_up(scaled(phase["amps"]) * scaled(thd, 10), 1000)
+
+
 def harmonics_of(phase, assumed):
     """Returns the source, and the harmonic current or None."""
     if (listed := phase.get("harmonics")) is not None:
         orders = [entry["order"] for entry in listed]
         if len(set(orders)) < len(orders) or not all(2 <= order <= 63 for order in orders):
             return "unreadable", None
-        return "list", rss(scaled(entry["amps"]) for entry in listed)
+        current = rss(scaled(entry["amps"]) for entry in listed)
+        thd = phase.get("thd_percent")
+        if thd is not None and thd <= 500 and thd_current(phase, thd) - current > 20:
+            return "short", thd_current(phase, thd)
+        return "list", current
 
     thd = phase.get("thd_percent", assumed)
     if thd > 500:
         return "unreadable", None
     source = "thd" if "thd_percent" in phase else "assumed"
-    return source, divide_up(scaled(phase["amps"]) * scaled(thd, 10), 1000)
+    return source, thd_current(phase, thd)
 
 
 def amps_cell(hundredths):
@@ -107,13 +115,16 @@ def modeled_row(listing, phases):
         return (3, 0), [name, "INCOMPLETE", "-", amps_cell(rating), "-", "-", "-", *phase_cells]
 
     neutral = fundamental = round(abs(phasor_sum(phases.values())))
-    if sources == ["list"] * 3:
+    if set(sources) <= {"list", "short"}:
         by_order = {}
         for phase in phases.values():
             for entry in phase["harmonics"]:
                 by_order.setdefault(entry["order"], []).append(entry)
         sums = [round(abs(phasor_sum(entries))) for entries in by_order.values()]
-        neutral = worst = rss([fundamental, *sums])
+        neutral = rss([fundamental, *sums])
+
+    if sources == ["list"] * 3:
+        worst = neutral
     else:
         worst = None if None in currents else rss([fundamental, sum(currents)])
 
@@ -131,6 +142,7 @@ def modeled_row(listing, phases):
         "unreadable": "harmonics can't be read",
         "assumed": f"{assumed:.1f}% THD assumed",
         "thd": "THD only",
+        "short": "THD exceeds its list",
     }
     caveat = [words for source, words in caveats.items() if source in sources][:1]
     amps_cells = map(amps_cell, [rating, neutral, worst, fundamental])
