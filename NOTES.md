@@ -17,11 +17,12 @@ None.
 7. Giving up on a card changes no other card's rows, and loses no reading already taken. Each rack
    that was never asked is listed once, as incomplete.
 8. A rack is never `ok` if the harmonics given or assumed could put its neutral over its rating, or
-   are unreadable.
+   are unreadable. A list that's within 0.20 A of the THD beside it is taken to be whole.
 9. Harmonics never make NEUTRAL less than FUNDAMENTAL, or a complete rack incomplete.
 10. A recheck never changes a complete rack's reading, and never loses a phase from a row.
 11. A row's phases all come from one answer of its card.
 12. Once a card counts as having stopped answering, it gets no further request, even in a recheck.
+13. A THD beside a list never lowers a rack's NEUTRAL or WORST.
 
 ## Other rules
 - Readings and phasor sums are rounded to the nearest 0.01 A, and a sum of 0 A has the angle 0°.
@@ -35,7 +36,8 @@ None.
   unreadable if any entry is, including a null one.
 - A card's THD has to be from 0 to 500 before it's rounded, half up. So 500.04 and -0.04 are
   unreadable. So is one in quotes.
-- A good list wins over a bad THD on the same phase.
+- A good list wins over a bad THD on the same phase, and is never short. Whether a list is short is
+  decided after its RSS and its THD's current have both been rounded up.
 - An answer with a NaN, or with a key twice in one object, counts as not JSON.
 - A null `assumed_thd_percent` counts as absent. It may be in quotes, as a rating may.
 - The phases of an incomplete rack are shown with their harmonics too, given or assumed, but its row

@@ -241,12 +241,14 @@ fn sinusoid_in(node: json.Node) -> Sinusoid? {
   Sinusoid.measured(try node.at("amps").as_float(), try node.at("degrees").as_float())
 }
 
-// Only the first source that a phase has is looked at, so nothing replaces one that's unreadable.
+// Nothing replaces a list that's unreadable, and a THD that's unreadable doesn't spoil a list.
 fn harmonics_in(phase: json.Node) -> Harmonics {
   list = phase.at("harmonics")
-  if list.has_value() { return :listed(spectrum_in(list) else return :unreadable) }
-
   thd = phase.at("thd_percent")
+  if list.has_value() {
+    return :listed(spectrum_in(list) else return :unreadable, thd_in(thd))
+  }
+
   if thd.has_value() { :thd(thd_in(thd) else return :unreadable) } else { :not_given }
 }
 

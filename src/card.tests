@@ -59,10 +59,13 @@ fn harmonics_from(members: Str) -> Harmonics {
 
 test "a list's amps and degrees are read as a phase's are" {
   list = `"harmonics": [{"order": 63, "amps": 1.005, "degrees": -90}, {"order": 2.0, "amps": 0, "degrees": 720}]`
-  expect harmonics_from(list) == :listed(Map.of_pairs([
-    (2, Sinusoid { amps: 0, angle: 0.0 }),
-    (63, Sinusoid { amps: 1.01, angle: 270.0 }),
-  ]))
+  expect harmonics_from(list) == :listed(
+    Map.of_pairs([
+      (2, Sinusoid { amps: 0, angle: 0.0 }),
+      (63, Sinusoid { amps: 1.01, angle: 270.0 }),
+    ]),
+    none,
+  )
 }
 
 test "a THD is rounded to a tenth of a percent" {
@@ -71,8 +74,10 @@ test "a THD is rounded to a tenth of a percent" {
   expect harmonics_from(`"thd_percent": ` + written) == :thd(percent)
 }
 
-test "a list comes before a THD, even if it's empty, and null counts as absent" {
-  expect harmonics_from(`"harmonics": [], "thd_percent": ` + each("60", "-1")) == :listed(Map())
+test "a list keeps the THD beside it only if that's readable, and null counts as absent" {
+  expect harmonics_from(`"harmonics": [], "thd_percent": 60`) == :listed(Map(), 60)
+  expect harmonics_from(`"harmonics": [], "thd_percent": ` + each("-1", "500.04", `"60"`, "null"))
+    == :listed(Map(), none)
   expect harmonics_from(`"harmonics": null, "thd_percent": 60`) == :thd(60)
   expect harmonics_from(`"harmonics": null, "thd_percent": null`) == :not_given
 }

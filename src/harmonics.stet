@@ -15,8 +15,11 @@ pub type Order = Int where lowest_order <= it <= highest_order
 // An order that's left out is 0 A.
 pub type Spectrum = Map<Order, Sinusoid>
 
+// A list may fall this far below the current of the THD beside it, and still count as whole.
+const list_tolerance: Amps = 0.2
+
 // What a card says of a phase's harmonics.
-pub type Harmonics = listed(Spectrum) | thd(Thd) | unreadable | not_given
+pub type Harmonics = listed(Spectrum, thd: Thd?) | thd(Thd) | unreadable | not_given
 
 pub data Phase { fundamental: Sinusoid, harmonics: Harmonics = :not_given }
 
@@ -46,13 +49,27 @@ fn rss_of(spectrum: Spectrum) -> Amps {
   rss.of(magnitudes(spectrum))
 }
 
+// Whether the card's own THD shows harmonic current that its list leaves out.
+pub fn Phase.has_short_list(self) -> Bool {
+  @harmonics is :listed(spectrum, some(thd))
+    and share_of(@fundamental.amps, thd) > rss_of(spectrum) + list_tolerance
+}
+
 // Returns none if the harmonics are unreadable.
 fn Phase.harmonic_amps(self, assumed: Thd) -> Amps? {
   claim never panics
   claim 0 <= (result else 0) <= 8_000_000
 
+  // A THD hides none of a list's current, and a list at most 0.20 A of a THD's.
+  claim if @harmonics is :listed(spectrum, beside) {
+    result is some(amps)
+      and amps >= rss_of(spectrum)
+      and if beside is some(thd) { amps + 0.2 >= share_of(@fundamental.amps, thd) }
+  }
+
   match @harmonics {
-    :listed(spectrum) => rss_of(spectrum)
+    :listed(_, some(thd)) if @has_short_list() => share_of(@fundamental.amps, thd)
+    :listed(spectrum, _) => rss_of(spectrum)
     :thd(thd) => share_of(@fundamental.amps, thd)
     :not_given => share_of(@fundamental.amps, assumed)
     :unreadable => none
@@ -103,6 +120,11 @@ fn in_step_amps(l1: Phase, l2: Phase, l3: Phase, assumed: Thd) -> Amps? {
     + (try l3.harmonic_amps(assumed))
 }
 
+spec fn Phase.is_listed_in_full(self) -> Bool {
+  @harmonics is :listed(spectrum, beside)
+    and if beside is some(thd) { share_of(@fundamental.amps, thd) - rss_of(spectrum) <= 0.2 }
+}
+
 pub fn neutral(l1: Phase, l2: Phase, l3: Phase, assumed: Thd) -> Neutral {
   claim result.fundamental.amps <= result.amps <= (result.worst else result.amps)
   claim (result.worst else result.amps)
@@ -110,29 +132,46 @@ pub fn neutral(l1: Phase, l2: Phase, l3: Phase, assumed: Thd) -> Neutral {
   claim (result.worst is none)
     == (l1.harmonics is :unreadable or l2.harmonics is :unreadable or l3.harmonics is :unreadable)
 
-  // Only three lists show what really flows.
-  claim if l1.harmonics is :listed(a)
-      and l2.harmonics is :listed(b)
-      and l3.harmonics is :listed(c) {
-    result.amps == listed_amps(result.fundamental.amps, a, b, c) and result.worst == result.amps
+  // Only three lists show what really flows, and they show all of it only if none is short.
+  claim if l1.harmonics is :listed(a, _)
+      and l2.harmonics is :listed(b, _)
+      and l3.harmonics is :listed(c, _) {
+    result.amps == listed_amps(result.fundamental.amps, a, b, c)
   } else {
     result.amps == result.fundamental.amps
-      and if result.worst is some(worst) {
-        in_step_amps(l1, l2, l3, assumed) is some(in_step)
-          and rss.is_within([result.fundamental.amps, in_step], worst)
+  }
+
+  claim if l1.is_listed_in_full() and l2.is_listed_in_full() and l3.is_listed_in_full() {
+    result.worst == result.amps
+  } else if result.worst is some(worst) {
+    in_step_amps(l1, l2, l3, assumed) is some(in_step)
+      and rss.is_within([result.fundamental.amps, in_step], worst)
+      and every limit: Amps {
+        if rss.is_within([result.fundamental.amps, in_step], limit) { worst <= limit }
       }
   }
 
   fundamental = phasor.sum(l1.fundamental, l2.fundamental, l3.fundamental)
   proof in_step_is_within_phases(l1, l2, l3, assumed, fundamental.amps)
 
-  if l1.harmonics is :listed(a) and l2.harmonics is :listed(b) and l3.harmonics is :listed(c) {
+  var amps: Amps = fundamental.amps
+  if l1.harmonics is :listed(a, _)
+      and l2.harmonics is :listed(b, _)
+      and l3.harmonics is :listed(c, _) {
     amps = listed_amps(fundamental.amps, a, b, c)
-    return Neutral { fundamental, amps, worst: amps }
+    is_any_short = l1.has_short_list() or l2.has_short_list() or l3.has_short_list()
+    if not is_any_short { return Neutral { fundamental, amps, worst: amps } }
+
+    // A short list's THD is more than its RSS, so the worst below is no less than `amps`.
+    spec listed = rss_of(a) + rss_of(b) + rss_of(c)
+    spec total = in_step_amps(l1, l2, l3, assumed) else 0
+    prove 0 <= listed <= total
+    prove listed.units * listed.units <= total.units * total.units
+    prove rss.squares([fundamental.amps, listed]) <= rss.squares([fundamental.amps, total])
   }
 
   worst = in_step_amps(l1, l2, l3, assumed).map(in_step => rss.of([fundamental.amps, in_step]))
-  Neutral { fundamental, amps: fundamental.amps, worst }
+  Neutral { fundamental, amps, worst }
 }
 
 proof fn in_step_is_within_phases(
@@ -162,7 +201,10 @@ proof fn in_step_is_within_phases(
 // Whether a phase that's reported like this could really carry these harmonics.
 spec fn Phase.allows(self, actual: Spectrum, assumed: Thd) -> Bool {
   match @harmonics {
-    :listed(spectrum) => identical(actual, spectrum)
+    :listed(spectrum, beside) => identical(actual, spectrum)
+      or (not @is_listed_in_full()
+        and beside is some(thd)
+        and has_thd_within(actual, @fundamental.amps, thd))
     :thd(thd) => has_thd_within(actual, @fundamental.amps, thd)
     :not_given => has_thd_within(actual, @fundamental.amps, assumed)
     :unreadable => true
@@ -179,7 +221,10 @@ proof fn harmonic_amps_cover(phase: Phase, actual: Spectrum, assumed: Thd) {
   require phase.allows(actual, assumed)
   claim if phase.harmonic_amps(assumed) is some(amps) { rss_of(actual) <= amps }
 
-  if phase.harmonics is :thd(thd) { share_covers(actual, phase.fundamental.amps, thd) }
+  if phase.harmonics is :thd(thd) | :listed(_, some(thd))
+      and has_thd_within(actual, phase.fundamental.amps, thd) {
+    share_covers(actual, phase.fundamental.amps, thd)
+  }
 
   // An assumed THD is covered in the same way.
   if phase.harmonics is :not_given { share_covers(actual, phase.fundamental.amps, assumed) }
@@ -220,6 +265,59 @@ pub proof fn nothing_is_worse_than_the_worst(
     prove total.units * total.units <= in_step.units * in_step.units
     prove every fundamental: Amps {
       rss.squares([fundamental, total]) <= rss.squares([fundamental, in_step])
+    }
+  }
+}
+
+// Whether this is `plain`, or `plain` with a THD beside its list.
+spec fn Phase.at_most_adds_thd_to(self, plain: Phase) -> Bool {
+  identical(@fundamental, plain.fundamental)
+    and if plain.harmonics is :listed(spectrum, none) {
+      @harmonics is :listed(own, _) and identical(own, spectrum)
+    } else {
+      identical(@harmonics, plain.harmonics)
+    }
+}
+
+// A THD beside a list, on any of the phases, leaves the neutral as it is and never lowers the
+// worst.
+pub proof fn a_thd_lowers_nothing(
+  l1: Phase,
+  l2: Phase,
+  l3: Phase,
+  a: Phase,
+  b: Phase,
+  c: Phase,
+  assumed: Thd,
+) {
+  require l1.at_most_adds_thd_to(a), l2.at_most_adds_thd_to(b), l3.at_most_adds_thd_to(c)
+  claim if neutral(l1, l2, l3, assumed) returns beside and neutral(a, b, c, assumed) returns plain {
+    beside.amps == plain.amps
+      and (beside.worst is none) == (plain.worst is none)
+      and (beside.worst else 0) >= (plain.worst else 0)
+  }
+
+  prove if l1.is_listed_in_full() { a.is_listed_in_full() }
+  prove if l2.is_listed_in_full() { b.is_listed_in_full() }
+  prove if l3.is_listed_in_full() { c.is_listed_in_full() }
+
+  without = in_step_amps(a, b, c, assumed) else 0
+  total = in_step_amps(l1, l2, l3, assumed) else 0
+  prove 0 <= without <= total
+  prove without.units * without.units <= total.units * total.units
+  if neutral(l1, l2, l3, assumed) returns beside
+      and neutral(a, b, c, assumed) returns plain
+      and beside.worst is some(worst)
+      and plain.worst is some(plain_worst) {
+    fundamental = plain.fundamental.amps
+    prove beside.fundamental.amps == fundamental and beside.amps == plain.amps
+    prove rss.squares([fundamental, without]) <= rss.squares([fundamental, total])
+    if a.is_listed_in_full() and b.is_listed_in_full() and c.is_listed_in_full() {
+      prove plain_worst == plain.amps <= worst
+    } else {
+      prove rss.is_within([fundamental, total], worst)
+      prove rss.is_within([fundamental, without], worst)
+      prove plain_worst <= worst
     }
   }
 }

@@ -1,8 +1,8 @@
 import math { tau }
 import ./phasor { Degrees, MeasuredAmps }
 
-fn one_order(order: Order, amps: MeasuredAmps, angle: Degrees) -> Harmonics {
-  :listed(Map.of_pairs([(order, Sinusoid { amps, angle })]))
+fn one_order(order: Order, amps: MeasuredAmps, angle: Degrees, thd: Thd? = none) -> Harmonics {
+  :listed(Map.of_pairs([(order, Sinusoid { amps, angle })]), thd)
 }
 
 fn loaded(amps: MeasuredAmps, harmonics: Harmonics, angle: Degrees = 0.0) -> Phase {
@@ -27,7 +27,7 @@ test "fifth harmonics that are a third of a turn apart cancel" {
 }
 
 test "different orders don't cancel" {
-  expect balanced(one_order(2, 3, 0.0), one_order(63, 4, 180.0), :listed(Map())) == (5, 5)
+  expect balanced(one_order(2, 3, 0.0), one_order(63, 4, 180.0), :listed(Map(), none)) == (5, 5)
 }
 
 test "a THD only bounds the neutral" {
@@ -37,12 +37,24 @@ test "a THD only bounds the neutral" {
 
 test "a THD is assumed just for the phases that give nothing" {
   expect balanced(:not_given, :not_given, :not_given, assumed: 50) == (0, 30)
-  expect balanced(:listed(Map()), :thd(0), :not_given, assumed: 50) == (0, 10)
+  expect balanced(:listed(Map(), none), :thd(0), :not_given, assumed: 50) == (0, 10)
   expect loaded(20, :not_given).rms_amps(50) == 22.37
 }
 
 test "two lists aren't enough to cancel anything" {
   expect balanced(one_order(3, 12, 0.0), one_order(3, 12, 180.0), :not_given) == (0, 24)
+}
+
+test "one short list is enough for nothing to cancel in the worst, but the neutral keeps its lists" {
+  // A THD of 60% is 12 A.
+  opposite = one_order(3, 12, 180.0, thd: 10)
+  expect balanced(one_order(3, 11.8, 0.0, thd: 60), opposite, :listed(Map(), none)) == (0.2, 0.2)
+  expect balanced(one_order(3, 11.79, 0.0, thd: 60), opposite, :listed(Map(), none)) == (0.21, 24)
+}
+
+test "a short list's THD counts beside phases that have no list too" {
+  expect balanced(:listed(Map(), 60), :thd(10), :not_given, assumed: 5) == (0, 15)
+  expect balanced(:listed(Map(), 60), :thd(10), :unreadable) == (0, none)
 }
 
 test "unreadable harmonics on any phase leave the worst unknown, and nothing is assumed for them" {
@@ -59,15 +71,15 @@ test "each harmonic current is rounded up before it's used" {
 
   // The RSS of 1 A and 1 A becomes 1.42 A.
   one_amp = Sinusoid { amps: 1, angle: 0.0 }
-  two_orders = Harmonics.listed(Map.of_pairs([(3, one_amp), (5, one_amp)]))
+  two_orders = Harmonics.listed(Map.of_pairs([(3, one_amp), (5, one_amp)]), none)
   expect balanced(two_orders, two_orders, :not_given) == (0, 2.84)
 }
 
 test "an order's sum is rounded to the nearest, and the sums aren't rounded again before the RSS" {
-  expect balanced(one_order(3, 1, 0.0), one_order(3, 1, 90.0), :listed(Map())) == (1.41, 1.41)
+  expect balanced(one_order(3, 1, 0.0), one_order(3, 1, 90.0), :listed(Map(), none)) == (1.41, 1.41)
 
   // Taking 1.42 A for the two orders, and then adding the fundamental, would give 1.43 A.
-  idle = loaded(0, :listed(Map()))
+  idle = loaded(0, :listed(Map(), none))
   expect neutral(loaded(0.01, one_order(3, 1, 0.0)), loaded(0, one_order(5, 1, 0.0)), idle, 0).amps
     == 1.42
 }
@@ -77,12 +89,12 @@ test "two roundings up can add almost 0.02 A to a phase" {
     (2, Sinusoid { amps: 0.01, angle: 0.0 }),
     (4, Sinusoid { amps: 428_372.26, angle: 229.3 }),
   ])
-  expect loaded(0.01, :listed(spectrum)).rms_amps(0) == 428_372.28
+  expect loaded(0.01, :listed(spectrum, none)).rms_amps(0) == 428_372.28
 }
 
 test "the largest currents fit" {
   largest = Sinusoid { amps: 1_000_000, angle: 0.0 }
-  full = loaded(1_000_000, :listed(Map.of_pairs(List.filled_by(62, i => (2 + i, largest)))))
+  full = loaded(1_000_000, :listed(Map.of_pairs(List.filled_by(62, i => (2 + i, largest))), none))
   expect full.rms_amps(0) == 7_937_253.94
   expect neutral(full, full, full, 0).amps == 23_811_761.80
   expect neutral(full, full, loaded(1_000_000, :not_given), 500).worst == 20_963_782.06
@@ -97,13 +109,13 @@ data DrawnPhase { fundamental: Sinusoid, listed: List<(LowOrder, Sinusoid)> }
 fn DrawnPhase.phase(self) -> Phase {
   var spectrum = Spectrum()
   for (order, harmonic) in @listed { spectrum[order] = harmonic }
-  Phase { fundamental: @fundamental, harmonics: :listed(spectrum) }
+  Phase { fundamental: @fundamental, harmonics: :listed(spectrum, none) }
 }
 
 // The current at one point of the mains cycle, scaled so that its RMS value is in amps.
 fn Phase.instant(self, radians: F64) -> F64 {
   var waves: List<(Int, Sinusoid)> = [(1, @fundamental)]
-  if @harmonics is :listed(spectrum) {
+  if @harmonics is :listed(spectrum, _) {
     for order, harmonic in spectrum { waves.push((order, harmonic)) }
   }
 

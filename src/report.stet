@@ -113,10 +113,14 @@ fn row(rank: Int, finding: Finding) -> List<Text> {
 // Says why a complete rack's WORST is a bound and not a measurement.
 fn caveat(finding: Finding) -> Text? {
   :reading(reading) = finding.answer else return none
-  given = [try reading.l1?.harmonics, try reading.l2?.harmonics, try reading.l3?.harmonics]
-  if given.any(source => source is :unreadable) { return "harmonics can't be read" }
-  if given.any(source => source is :not_given) { return "{finding.assumed_thd}% THD assumed" }
-  if given.any(source => source is :thd(_)) { "THD only" } else { none }
+  phases = [try reading.l1, try reading.l2, try reading.l3]
+  if phases.any(phase => phase.harmonics is :unreadable) { return "harmonics can't be read" }
+  if phases.any(phase => phase.harmonics is :not_given) {
+    return "{finding.assumed_thd}% THD assumed"
+  }
+
+  if phases.any(phase => phase.harmonics is :thd(_)) { return "THD only" }
+  if phases.any(phase => phase.has_short_list()) { "THD exceeds its list" } else { none }
 }
 
 fn phase_cell(phase: Phase?, assumed_thd: Thd) -> Text {

@@ -45,7 +45,8 @@ fn balanced(l1: Harmonics, l2: Harmonics, l3: Harmonics) -> Reading {
   }
 }
 
-const third = Harmonics.listed(Map.of_pairs([(3, Sinusoid { amps: 12, angle: 0.0 })]))
+const third = Harmonics.listed(Map.of_pairs([(3, Sinusoid { amps: 12, angle: 0.0 })]), none)
+const short = Harmonics.listed(Map(), 60)
 
 // The cells of a rack's row, from STATUS on.
 fn cells_for(reading: Reading) -> Text {
@@ -58,15 +59,16 @@ test "listed harmonics count in NEUTRAL, in LOAD and in each phase, but not in F
 }
 
 test "an incomplete rack has no neutral values, and its phases still count their harmonics" {
-  expect cells_for(Reading { ..balanced(:thd(60), third, :unreadable), l2: none })
+  expect cells_for(Reading { ..balanced(each(:thd(60), short), third, :unreadable), l2: none })
     == "INCOMPLETE | - | 20.00 | - | - | - | 23.33@0.0 | missing | 20.00@120.0"
 }
 
 test "a complete row ends with the least that's known of any phase's harmonics" {
   (least, others, words): (Harmonics, List<Harmonics>, Str) = each(
-    (:unreadable, [:unreadable, :not_given, :thd(60), third], "harmonics can't be read"),
-    (:not_given, [:not_given, :thd(60), third], "0.0% THD assumed"),
-    (:thd(0), [:thd(60), third], "THD only"),
+    (:unreadable, [:unreadable, :not_given, :thd(60), short, third], "harmonics can't be read"),
+    (:not_given, [:not_given, :thd(60), short, third], "0.0% THD assumed"),
+    (:thd(0), [:thd(60), short, third], "THD only"),
+    (short, [short, third], "THD exceeds its list"),
   )
   var given: List<Harmonics> = [each(others), each(others)]
   given.insert(each(0..3), least)
