@@ -40,6 +40,7 @@ table phases_of(rack: Str) -> Text? {
   "no-l3"      => `{"L1":{"amps":30,"degrees":0},"L2":{"amps":5,"degrees":240}}`
   "no-l2"      => `{"L1":{"amps":7,"degrees":0},"L3":{"amps":7,"degrees":120}}`
   "only-l1"    => `{"L1":{"amps":8,"degrees":0}}`
+  "idle"       => `{"L1":{"amps":90,"degrees":0},"L2":{"amps":0,"degrees":null},"L3":{"amps":0,"degrees":null}}`
   "third"      => thirds
   "fifth"      => fifths
   "empty-60"   => with_thd(with_each_phase(`"harmonics":[]`), "60")
@@ -104,6 +105,16 @@ test "it prints every rack, worst first, and exits with 1 if one is over" {
 test "it exits with 0 if every rack is ok" {
   with_inventory([card_json("east", ["balanced"])], () => {
     expect run_command("racks.json").exit_code == 0
+  })
+}
+
+test "idle phases with no angle don't hide an overload" {
+  east = card_json("east", ["idle"]).replace(`"neutral_rating_amps":20`, `"neutral_rating_amps":30`)
+  with_inventory([east], () => {
+    run = run_command("racks.json")
+    expect run.stdout.lines()[1].words().list().join(" ")
+      == "1 idle OVER 300.0% 30.00 90.00 90.00 90.00@0.0 90.00@0.0 0.00@0.0 0.00@0.0 0.0% THD assumed"
+    expect run.exit_code == 1
   })
 }
 
