@@ -68,6 +68,48 @@ test "a list's amps and degrees are read as a phase's are" {
   )
 }
 
+type Magnitude = zero | some_current | unreadable
+type Angle = given | left_out | unreadable
+
+// An empty text leaves the member out.
+table spellings(magnitude: Magnitude) -> List<Text> {
+  :zero         => ["0", "-0", "0.00", "0e7", "-0.0E-12"]
+  :some_current => ["90", "0.01", "0.004", "5e-324", "1e-999"]
+  :unreadable   => ["", "null", `"0"`, "false", "[]", "-0.004"]
+}
+
+table angle_spellings(angle: Angle) -> List<Text> {
+  :given      => ["120"]
+  :left_out   => ["", "null"]
+  :unreadable => [`"0"`, "false", "[]", "1e999"]
+}
+
+fn member(name: Str, written: Str) -> Text {
+  if written.is_empty() { "" } else { ", \"{name}\": {written}" }
+}
+
+test "a phase or a harmonic needs an angle exactly when it has current" {
+  magnitude = each(Magnitude.all)
+  angle = each(Angle.all)
+  current = `{"order": 3`
+    + member("amps", each(spellings(magnitude)))
+    + member("degrees", each(angle_spellings(angle)))
+    + "\}"
+
+  :reading(reading) =
+    ask_card(web.reply(200, `{"L2": ` + current + "\}")).answer else panic("the answer is JSON")
+  listed = harmonics_from(`"harmonics": [` + current + "]")
+
+  match (magnitude, angle) {
+    (:zero, :left_out) => expect reading.l2?.fundamental == Sinusoid { amps: 0, angle: 0.0 }
+    (:zero | :some_current, :given) => expect reading.l2?.fundamental.angle == 120.0
+    else => expect reading.l2 is none
+  }
+
+  as_phase = reading.l2.map(phase => Harmonics.listed(Map.of_pairs([(3, phase.fundamental)]), none))
+  expect listed == (as_phase else :unreadable)
+}
+
 test "a THD is rounded to a tenth of a percent" {
   (written, percent): (Str, Thd) =
     each(("0", 0), ("60", 60), ("12.34", 12.3), ("12.35", 12.4), ("5e2", 500))
