@@ -23,6 +23,7 @@ None.
 11. A row's phases all come from one answer of its card.
 12. Once a card counts as having stopped answering, it gets no further request, even in a recheck.
 13. A THD beside a list never lowers a rack's NEUTRAL or WORST.
+14. A rack is incomplete if any phase has current but no angle.
 
 ## Other rules
 - Readings and phasor sums are rounded to the nearest 0.01 A, and a sum of 0 A has the angle 0°.
@@ -30,8 +31,10 @@ None.
 - A NEUTRAL that equals its rating isn't over, and a WORST that equals it isn't suspect.
 - LOAD, and WORST's share of the rating, are rounded up to 0.1%. Ties keep the inventory's order,
   even between suspects whose LOADs differ, and for a rack that a recheck completed.
-- A phase counts as missing unless it has a finite angle and a magnitude from 0 to 1,000,000 A. The
+- A phase counts as missing unless it has a magnitude from 0 to 1,000,000 A and a finite angle. The
   card isn't asked again for it, except in a recheck.
+- An angle may be absent or null only where `amps` is exactly 0 as written, so not for 0.004. A
+  phase of 0 A may leave it out even if it lists harmonics, which have angles of their own.
 - An empty list of harmonics is readable, and means 0 A. An order may be written as `3.0`. A list is
   unreadable if any entry is, including a null one.
 - A card's THD has to be from 0 to 500 before it's rounded, half up. So 500.04 and -0.04 are

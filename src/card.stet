@@ -234,11 +234,24 @@ fn answer_in(response: web.Response) -> Answer {
 }
 
 fn phase_in(node: json.Node) -> Phase? {
+  // A phase that has current but no angle is missing.
+  claim if result is not none and node.at("degrees").as_float() is none {
+    node.at("amps").as_float() == 0.0
+  }
+
   Phase { fundamental: try sinusoid_in(node), harmonics: harmonics_in(node) }
 }
 
 fn sinusoid_in(node: json.Node) -> Sinusoid? {
-  Sinusoid.measured(try node.at("amps").as_float(), try node.at("degrees").as_float())
+  amps = node.at("amps")
+  degrees = node.at("degrees")
+  if not degrees.has_value() and is_exactly_zero(amps) { return Sinusoid { amps: 0, angle: 0.0 } }
+  Sinusoid.measured(try amps.as_float(), try degrees.as_float())
+}
+
+// A number as small as 1e-999 is read as 0.0 too, so the digits before any exponent decide.
+fn is_exactly_zero(node: json.Node) -> Bool {
+  node.as_float() == 0.0 and not node.json().lower_ascii().cut('e').0.bytes.any(c => c is '1'..='9')
 }
 
 // Nothing replaces a list that's unreadable, and a THD that's unreadable doesn't spoil a list.
