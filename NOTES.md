@@ -1,7 +1,9 @@
 # Notes
 
 ## Open questions
-None.
+1. **Is it acceptable that the runtime doesn't check the survey's hosts against the inventory?**
+   package.stet says `may connect to anything`, since with `config` the time grows with the square
+   of the cards. The survey still connects only to its cards, but that rests on its own code.
 
 ## Rules that must always hold
 1. No card reads more requests in a window than its own limit, which is lower while it's busy. That

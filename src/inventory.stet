@@ -2,7 +2,7 @@
 import addr
 import json { Json }
 import settings
-import system { Setting }
+import system
 import url
 import web
 import ./harmonics { Thd }
@@ -32,7 +32,7 @@ pub data Listing { cards: List<ListedCard> }
 pub Listing is Json
 
 pub data ListedCard {
-  url: Setting,
+  url: Text,  // As a Setting, each would be added to the runtime's hosts, by copying them all.
   request_limit: limiter.RequestCount,
   window_seconds: limiter.WindowLength,
   racks: List<Rack>,
@@ -73,7 +73,8 @@ spec fn Card.is_as_listed(self, listed: ListedCard) -> Bool {
 fn ListedCard.card(self) -> Card? {
   claim if result is some(card) { card.is_as_listed(self) }
 
-  base = try settings.parse_url(@url)
+  // The inventory is the operator's own file, so it may name any host.
+  base = try settings.parse_url(system.any_setting(@url))
   site = web.site(base) catch _ { return none }
   limit = limiter.Limit { requests: @request_limit, window: @window_seconds }
   Card { address: try address_of(try site.address_of("/")), site, limit, racks: @racks }

@@ -1,4 +1,4 @@
-fn listed(card_url: Setting, names: [Str]) -> ListedCard {
+fn listed(card_url: Str, names: [Str]) -> ListedCard {
   racks = names.map(name => Rack { name, rating: 32 })
   ListedCard { url: card_url, request_limit: 5, window_seconds: 1s, racks }
 }

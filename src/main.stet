@@ -17,6 +17,9 @@ import ./report
 claim never uses web.Http.send except [card.ask]
 claim never uses card.ask except [poll.ask_in_turn]
 
+// Nothing else uses the network.
+claim never uses network except [card.ask]
+
 type RecheckSeconds = Int where 0 <= it <= 600
 
 // Finds the racks whose neutral current is over its rating.
@@ -51,11 +54,8 @@ fn outcome_of(findings: [Finding]) -> Outcome {
   }
 }
 
-fn load_cards() -> List<inventory.Card> {
-  listing = settings.load(
-    () => settings.read_json<inventory.Listing>(cli.given<Options>().inventory.path())
-  )
-  listing.checked_cards()
+fn load_cards(file: Path) -> List<inventory.Card> {
+  settings.json_file<inventory.Listing>(file).checked_cards()
 }
 
 // A rack's own assumed THD comes before the default.
@@ -124,7 +124,7 @@ fn main() -> u8 {
   claim survey.calls.size <= 1
 
   options = cli.read<Options>("neutral-survey") catch e { return cli.report(e) }
-  cards = load_cards() catch e {
+  cards = load_cards(options.inventory.path()) catch e {
     return io.report(Outcome.bad_inventory.exit_code, "neutral-survey: {e}")
   }
 

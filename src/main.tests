@@ -293,6 +293,31 @@ test "each switched-off card is given up on by itself" {
   })
 }
 
+// The card at 127.0.0.N, which is switched off and has one rack.
+fn numbered_card(number: Int, rack: Str) -> Text {
+  switched_off_json(1, [rack]).replace("127.0.0.1", "127.0.0.{number}")
+}
+
+test "a room with a card for each rack keeps the inventory's order" {
+  names = List.filled_by(150, i => "R{150 - i}")
+  with_inventory(List.filled_by(150, i => numbered_card(i + 1, names[i])), () => {
+    run = run_command("racks.json")
+    expect run.stdout.lines()[1..151].map(line => copy line.words().list()[1]) == names
+    expect run.stdout.count("not sent, because the connection failed: connection refused") == 150
+    expect run.stdout.contains("\n150 racks: 0 over, 0 suspect, 0 ok, 150 incomplete.\n")
+    expect run.exit_code == 3 and run.stderr == ""
+  })
+}
+
+test "a card or a rack that's repeated far down the inventory is refused at once" {
+  (last, message): (Text, Str) =
+    each((numbered_card(1, "R41"), "127.0.0.1"), (numbered_card(41, "R17"), "R17"))
+  with_inventory(List.filled_by(40, i => numbered_card(i + 1, "R{i + 1}")) + [last], () => {
+    run = scenarios.start_command("racks.json")
+    expect run.wait_for_exit(1s) == 2 and run.stdout() == "" and run.stderr().contains(message)
+  })
+}
+
 test "a card that announces a limit of 0 costs no rack its row" {
   cards = [card_json("closed", ["balanced", "no-l3"]), card_json("west", ["lopsided"])]
   with_inventory(cards, () => {
@@ -428,6 +453,14 @@ test "a recheck of cards that are still switched off only adds its line to the r
       "--recheck 1",
       [switched_off_json(1, ["A01", "A02", "A03"]), switched_off_json(2, ["B01", "B02"])],
       "0 of 5",
+    ),
+    (
+      "--recheck 3",
+      [
+        switched_off_json(2, ["B01"]).replace(`"window_seconds":1`, `"window_seconds":0.2`),
+        switched_off_json(1, ["A01", "A02"]).replace(`"window_seconds":1`, `"window_seconds":0.1`),
+      ],
+      "0 of 3",
     ),
     (
       "--assume-thd 40 --recheck 2",
