@@ -50,6 +50,7 @@ table phases_of(rack: Str) -> Text? {
   "silent"     => with_each_phase(`"harmonics":null`)
   "thd"        => with_each_phase(`"thd_percent":60`)
   "garbled"    => with_each_phase(`"thd_percent":"60"`)
+  "huge"       => thirds + " ".repeat(17_000_000)
   else         => none
 }
 
@@ -239,6 +240,14 @@ test "a card that's down makes only its own racks incomplete, and the exit code 
   })
 }
 
+test "a whole answer of 17 MB is too large, and gets three attempts" {
+  with_inventory([card_json("east", ["huge", "balanced"])], () => {
+    run = run_command("racks.json")
+    expect run.stdout.lines()[2].ends_with("  the card's answer is too large")
+    expect run.stdout.contains("1 ok, 1 incomplete.") and Peers.requests == 4
+  })
+}
+
 // Nothing listens at this card's port.
 fn switched_off_json(port: Int, racks: [Str]) -> Text {
   card_json("east", racks).replace(peer_address("east"), "http://127.0.0.1:{port}")
@@ -306,6 +315,17 @@ test "a room with a card for each rack keeps the inventory's order" {
     expect run.stdout.count("not sent, because the connection failed: connection refused") == 150
     expect run.stdout.contains("\n150 racks: 0 over, 0 suspect, 0 ok, 150 incomplete.\n")
     expect run.exit_code == 3 and run.stderr == ""
+  })
+}
+
+test "no number below the table has a comma" {
+  names = List.filled_by(1000, i => "R{i}")
+  with_inventory([switched_off_json(1, names.map(name => name[..]))], () => {
+    run = run_command("--recheck 0 racks.json")
+    expect run.stdout.lines()[1002..1004]
+      == ["1000 racks: 0 over, 0 suspect, 0 ok, 1000 incomplete.", "Recheck: 0 of 1000 completed."]
+    expect run.stdout.count("not asked, because the card couldn't be reached") == 999
+    expect run.exit_code == 3
   })
 }
 
