@@ -162,7 +162,7 @@ def check_report(report, racks):
     counts = {status: sum(cells[1] == status for cells in modeled) for status in STATUSES}
     assert all(counts.values()), counts
     in_words = ", ".join(f"{count} {status.lower()}" for status, count in counts.items())
-    assert summary == f"{len(racks):,} racks: {in_words}.", summary
+    assert summary == f"{len(racks)} racks: {in_words}.", summary
 
 
 async def main():
