@@ -48,8 +48,8 @@
 - The phases of an incomplete rack are shown with their harmonics too, given or assumed, but its row
   doesn't say where they came from.
 - A rack gets up to three attempts. It's tried again after a failed or dropped connection, a 408,
-  429 or 5xx, or a 200 whose body breaks off or isn't JSON, unless the card has stopped answering.
-  If none gives a reading, its row is incomplete and says why.
+  429 or 5xx, or a 200 whose body breaks off, is too large or isn't JSON, unless the card has
+  stopped answering. If none gives a reading, its row is incomplete and says why.
 - `--recheck SECONDS` waits that long after the last card has been polled, and then gives each
   incomplete rack up to three new attempts. With no incomplete rack, it doesn't wait. SECONDS
   can't have a decimal point, even as `5.0`.
@@ -58,7 +58,7 @@
 - A card's limit, its recent requests and its Retry-After carry over into a recheck, so its racks
   may be asked for later than SECONDS.
 - The `Recheck:` line counts every rack that was incomplete at first, whether or not its card could
-  be asked again. Its numbers have no commas.
+  be asked again. Neither its numbers nor the summary's have commas.
 - An attempt has 30 s in all, of which connecting may take 5 s, and a TLS handshake another 10 s. A
   body that hasn't ended by then counts as broken off.
 - A card has stopped answering if it was sent a request, and hasn't given a response's headers in

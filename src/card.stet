@@ -96,9 +96,10 @@ pub fn ask(site: web.Site, rack: Str) -> Reply {
     return interpret(response, Clock.now())
   }
 
-  body = read_body(edit call) catch _ {
+  body = read_body(edit call) catch sent {
+    reason = if sent is :too_large(_, _) { "the card's answer is too large" } else { broke_off }
     reply = interpret(call.response, Clock.now())
-    return Reply { ..reply, answer: :failed(broke_off) }
+    return Reply { ..reply, answer: :failed(reason) }
   }
 
   interpret(web.Response { ..call.response, body }, Clock.now())

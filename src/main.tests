@@ -105,7 +105,8 @@ test "it prints every rack, worst first, and exits with 1 if one is over" {
 
 test "it exits with 0 if every rack is ok" {
   with_inventory([card_json("east", ["balanced"])], () => {
-    expect run_command("racks.json").exit_code == 0
+    run = run_command("racks.json")
+    expect run.exit_code == 0 and run.stdout.contains("\n1 rack: 0 over, 0 suspect, 1 ok,")
   })
 }
 

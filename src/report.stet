@@ -143,6 +143,6 @@ fn summary(findings: [Finding]) -> Text {
   suspect = findings.count(finding => finding.status() is :suspect)
   ok = findings.count(finding => finding.status() is :ok)
   incomplete = findings.count(finding => finding.status() is :incomplete)
-  racks = findings.size.with_noun("rack", "racks")
-  "{racks}: {over} over, {suspect} suspect, {ok} ok, {incomplete} incomplete."
+  racks = if findings.size == 1 { "rack" } else { "racks" }
+  "{findings.size} {racks}: {over} over, {suspect} suspect, {ok} ok, {incomplete} incomplete."
 }
