@@ -1,9 +1,7 @@
 # Notes
 
 ## Open questions
-1. **Is it acceptable that the runtime doesn't check the survey's hosts against the inventory?**
-   package.stet says `may connect to anything`, since with `config` the time grows with the square
-   of the cards. The survey still connects only to its cards, but that rests on its own code.
+None.
 
 ## Rules that must always hold
 1. No card reads more requests in a window than its own limit, which is lower while it's busy. That
@@ -26,6 +24,7 @@
 12. Once a card counts as having stopped answering, it gets no further request, even in a recheck.
 13. A THD beside a list never lowers a rack's NEUTRAL or WORST.
 14. A rack is incomplete if any phase has current but no angle.
+15. Each request goes to the site made from its own card's listed URL.
 
 ## Other rules
 - Readings and phasor sums are rounded to the nearest 0.01 A, and a sum of 0 A has the angle 0°.
