@@ -4,7 +4,7 @@ stet 55 sha384:26ddffcae810c9e652173bd82c143449b901fbec22662ef3d37be99e9c436ea6b
 limits src/main.stet
   may read $1
   // Under `config`, the runtime's list of hosts takes time that grows with the square of the cards.
-  // In its place, src/main.stet limits the use of the network, and these lines the opt-outs.
+  // In its place, the claims at the top of src/main.stet hold each request to its own card's URL.
   may connect to anything
   only src/inventory may use system.any_setting
   nobody may use other opt-outs

@@ -62,6 +62,14 @@ spec fn has_stopped_answering(sent: web.SendResult, elapsed: Duration) -> Bool {
 pub fn ask(site: web.Site, rack: Str) -> Reply {
   claim web.Http.send.calls.size <= 1
 
+  // The request goes straight to this site: through no proxy, and after no redirect.
+  claim never uses network except [web.Client.open, web.Call.next, web.Http.close]
+  claim before web.Client.open(api, _, request, _) {
+    api.site == site
+      and api.network is some(web.Network { http: none, https: none, channel: none, .. })
+      and request.max_redirects == 0
+  }
+
   // Whatever becomes of the body, the headers decide the limit, the pause and the retry.
   claim every interpret(_, _) returned reply {
     result.cap == reply.cap

@@ -64,8 +64,15 @@ fn address_of(card_url: Str) -> Text? {
   "{host}:{parts.port else usual_port}"
 }
 
+pub spec fn ListedCard.is_at(self, site: web.Site) -> Bool {
+  settings.parse_url(system.any_setting(@url)) is some(base)
+    and web.site(base) returns made
+    and made == site
+}
+
 spec fn Card.is_as_listed(self, listed: ListedCard) -> Bool {
-  @racks == listed.racks
+  listed.is_at(@site)
+    and @racks == listed.racks
     and @limit.requests == listed.request_limit
     and @limit.window == listed.window_seconds
 }
@@ -78,6 +85,13 @@ fn ListedCard.card(self) -> Card? {
   site = web.site(base) catch _ { return none }
   limit = limiter.Limit { requests: @request_limit, window: @window_seconds }
   Card { address: try address_of(try site.address_of("/")), site, limit, racks: @racks }
+}
+
+// Whether one of the cards is at this site, and has a rack of this name.
+pub spec fn has_rack_at(cards: [Card], site: web.Site, name: Str) -> Bool {
+  any card in cards {
+    card.site == site and any rack in card.racks { rack.name == name }
+  }
 }
 
 pub spec fn has_each_address_once(cards: [Card]) -> Bool {

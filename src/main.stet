@@ -20,6 +20,16 @@ claim never uses card.ask except [poll.ask_in_turn]
 // Nothing else uses the network.
 claim never uses network except [card.ask]
 
+// The runtime allows any host. So this holds each request to the inventory: it's for a listed rack,
+// and goes to the site made from the URL of that rack's own card.
+claim before card.ask(site, name) {
+  any settings.json_file<inventory.Listing>(_, _) returned listing {
+    any listed in listing.cards {
+      listed.is_at(site) and any rack in listed.racks { rack.name == name }
+    }
+  }
+}
+
 type RecheckSeconds = Int where 0 <= it <= 600
 
 // Finds the racks whose neutral current is over its rating.
@@ -95,6 +105,8 @@ fn survey(cards: [inventory.Card], default_thd: Thd, recheck_wait: Duration?) ->
         and result == outcome_of(ranked)
     }
   }
+
+  claim before card.ask(site, name) { inventory.has_rack_at(cards, site, name) }
 
   // The report is made from the answers and the counts that polling ended with.
   claim before ranked_findings(polled, _) {

@@ -7,7 +7,7 @@ with scenarios
 // limits are tested in poll.tests.
 //
 // A rack named "a~b" answers as "a" the first time, and as "b" after that.
-shared type Cards { requests: Int = 0, asked_for: Set<Text> = Set() }
+shared type Cards { requests: Int = 0, asked_for: Set<Text> = Set(), log: List<Text> = [] }
 
 // 20 A at 0°, 240° and 120°, each with these members as well.
 fn balanced_with(l1: Str, l2: Str, l3: Str) -> Text {
@@ -62,6 +62,7 @@ Cards is Peers {
     }
 
     ["GET", "racks", rack] = request.route else return FakeResponse { status: 400 }
+    @log.push("{request.peer} {rack}")
     (first, later) = rack.cut('~')
     kind = if @asked_for.add(rack) { first } else { later else first }
     FakeResponse { body: phases_of(kind) else return FakeResponse { status: 404 } }
@@ -448,6 +449,15 @@ test "a rack that's completed is judged and ranked like any other, and the rest 
 
       """
     expect run.exit_code == 1 and run.stderr == "" and Peers.requests == 15
+  })
+}
+
+test "each rack is asked for at its own card, in a recheck too" {
+  cards = [card_json("east", ["balanced", "no-l2"]), card_json("west", ["no-l3"])]
+  with_inventory(cards, () => {
+    expect run_command("--recheck 0 racks.json").exit_code == 3
+    expect Peers.log.sorted()
+      == ["east balanced", "east no-l2", "east no-l2", "west no-l3", "west no-l3"]
   })
 }
 

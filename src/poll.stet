@@ -2,7 +2,7 @@
 import semaphore
 import tasks
 import ./card { Answer, Outage, has_every_phase }
-import ./inventory { Card, Rack }
+import ./inventory { Card, Rack, has_rack_at }
 import ./limiter { Cap, Limiter, Turn }
 
 const max_attempts = 3
@@ -67,6 +67,8 @@ pub fn poll(cards: [Card], recheck_wait: Duration? = none) -> Results {
     result.polled.map(entry => entry.rack) == cards.flat_map(source => source.racks)
   }
 
+  claim before card.ask(site, name) { has_rack_at(cards, site, name) }
+
   // Without a wait there's one round, and with one the answers are those that the recheck left.
   claim poll_round.calls.size <= if recheck_wait is none { 1 } else { 2 }
   claim if succeeds and recheck_wait is none {
@@ -117,6 +119,7 @@ spec fn is_filled_in(final: [Polled], first: [Polled], second: [Polled]) -> Bool
 
 fn recheck_incomplete(cards: [Card], edit polled: List<Polled>, wait: Duration) -> Recheck {
   claim polled.map(entry => entry.rack) == (old polled).map(entry => entry.rack)
+  claim before card.ask(site, name) { has_rack_at(cards, site, name) }
 
   // No complete reading changes, and no rack loses a phase.
   claim every i, first in old polled {
@@ -177,6 +180,8 @@ fn poll_round(cards: [Card]) -> List<Polled> {
     result.map(entry => entry.rack) == cards.flat_map(source => source.racks)
   }
 
+  claim before card.ask(site, name) { has_rack_at(cards, site, name) }
+
   // The racks come from the inventory and not from the tasks, so that no task can lose one.
   racks = cards.flat_map(source => source.racks)
   answers = tasks.map(cards, each_card => poll_card(each_card)).flat_map(of_card => of_card)
@@ -186,6 +191,9 @@ fn poll_round(cards: [Card]) -> List<Polled> {
 // A card's racks are read one at a time, since each response may lower the limit for the next.
 fn poll_card(source: Card) -> List<Answer> {
   claim if succeeds { result.size == source.racks.size }
+  claim before card.ask(site, name) {
+    site == source.site and any rack in source.racks { rack.name == name }
+  }
 
   // The racks are read in order, until the card is given up on, and no longer.
   claim before read_rack(asked, rack) {
