@@ -10,6 +10,7 @@ import time
 import web
 import ./harmonics { Phase }
 import ./phasor { Sinusoid }
+import ./reading { Reading }
 
 with fake_net, Http = client.new_pool(quiet: true)
 
@@ -106,7 +107,7 @@ fn phase(amps: F64, degrees: F64) -> Phase? {
 
 fn expected(rack: Int, has_l2: Bool = true) -> Answer {
   l2 = if has_l2 { phase(0.0, 240.0) } else { none }
-  :reading(card.Reading { l1: phase(F64(rack), 0.0), l2, l3: phase(0.0, 120.0) })
+  :reading(Reading { l1: phase(F64(rack), 0.0), l2, l3: phase(0.0, 120.0) })
 }
 
 // The connection is left open, as a card that supports keep-alive would leave it.

@@ -4,6 +4,7 @@ import ./harmonics { Neutral, Thd }
 import ./inventory { Rack }
 import ./phasor { Amps }
 import ./poll { Polled }
+import ./reading { Reading }
 
 // The cases are in the order of their rank.
 pub type Status = over | suspect | ok | incomplete
@@ -21,7 +22,7 @@ pub fn assess(polled: Polled, default_thd: Thd) -> Finding {
   claim result.rack == polled.rack and identical(result.answer, polled.answer)
   claim result.assumed_thd == (polled.rack.assumed_thd else default_thd)
   claim if result.neutral is some(neutral) {
-    polled.answer is :reading(card.Reading { l1: some(l1), l2: some(l2), l3: some(l3) })
+    polled.answer is :reading(Reading { l1: some(l1), l2: some(l2), l3: some(l3) })
       and neutral.fundamental.amps
         <= l1.fundamental.amps + l2.fundamental.amps + l3.fundamental.amps
   }

@@ -10,7 +10,7 @@ fn single_phase(
   harmonics: Harmonics = :not_given,
 ) -> Finding {
   idle = Phase { fundamental: Sinusoid { amps: 0, angle: 0.0 } }
-  reading = card.Reading {
+  reading = Reading {
     l1: Phase { fundamental: Sinusoid { amps, angle: 37.0 }, harmonics },
     l2: idle,
     l3: idle,
@@ -33,11 +33,11 @@ test "a rack is over only when it exceeds its rating" {
 
 test "a rack is incomplete if any phase is missing, however large the others are" {
   phase = Phase { fundamental: Sinusoid { amps: 500, angle: 0.0 } }
-  whole = card.Reading { l1: phase, l2: phase, l3: phase }
+  whole = Reading { l1: phase, l2: phase, l3: phase }
   reading = each(
-    card.Reading { ..whole, l1: none },
-    card.Reading { ..whole, l2: none },
-    card.Reading { ..whole, l3: none },
+    Reading { ..whole, l1: none },
+    Reading { ..whole, l2: none },
+    Reading { ..whole, l3: none },
   )
   finding = assess(Polled { rack: Rack { name: "A", rating: 32 }, answer: :reading(reading) }, 0)
   expect finding.status() == :incomplete and finding.neutral is none and finding.load() is none

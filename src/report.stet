@@ -1,10 +1,10 @@
 // The table that the survey prints.
 import unicode
-import ./card
 import ./harmonics { Neutral, Phase, Thd }
 import ./phasor { Amps, Degrees }
 import ./poll { Recheck }
 import ./ranking { Finding, Status }
+import ./reading { Reading }
 
 type Tenths = Decimal(1)
 
@@ -42,8 +42,7 @@ spec fn verdict(neutral: Neutral, rating: Amps) -> Str {
 
 // L1 to L3, as they're shown, add up to no less than NEUTRAL and WORST.
 spec fn shows_phases_that_bound(cells: [Text], finding: Finding, neutral: Neutral) -> Bool {
-  :reading(card.Reading { l1: some(l1), l2: some(l2), l3: some(l3) }) =
-    finding.answer else return false
+  :reading(Reading { l1: some(l1), l2: some(l2), l3: some(l3) }) = finding.answer else return false
   thd = finding.assumed_thd
   total = l1.rms_amps(thd) + l2.rms_amps(thd) + l3.rms_amps(thd)
   cells.get(8) == current(l1.rms_amps(thd), l1.fundamental.angle)

@@ -1,4 +1,4 @@
-import ./card { Answer, Reading }
+import ./card { Answer }
 import ./harmonics { Harmonics }
 import ./inventory { Rack, RackName }
 import ./phasor { MeasuredAmps, Sinusoid }
