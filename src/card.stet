@@ -1,4 +1,4 @@
-// The protocol of a management card: one request for a rack, and what its result means.
+// One attempt to read a rack from its management card, and what its result means.
 import web
 import ./limiter { Cap }
 import ./pace { Pace }
@@ -42,6 +42,9 @@ pub data Reply {
   outage: Outage? = none,
 }
 
+// How an attempt ended, as far as that shows whether the card is still there.
+type Ending = status(u16) | no_response | dropped | not_connected | other
+
 // For an attempt that ended after `elapsed`, with no headers to show for it.
 spec fn has_stopped_answering(sent: web.SendResult, elapsed: Duration) -> Bool {
   is_dropped = sent is :lost(_) | :not_sent(:peer_closed)
@@ -78,13 +81,13 @@ pub fn ask(site: web.Site, rack: Str) -> Reply {
         and if sent is :not_sent(_) | :invalid(_) | :lost(_) and result.outage is not :silent {
           result.cap is :unknown and result.is_worth_retrying
         } else {
-          result.cap is :announced(0) and not result.is_worth_retrying
+          result.cap is :closed and not result.is_worth_retrying
         }
     }
   }
 
   // A card that has stopped answering gets no further request, for this rack or any other.
-  claim if result.outage is :silent { result.cap is :announced(0) and not result.is_worth_retrying }
+  claim if result.outage is :silent { result.cap is :closed and not result.is_worth_retrying }
 
   start = Clock.monotonic()
   api = web.Client { site, timeout, network: web.Network { reuse: :never, connect_timeout } }
@@ -105,19 +108,60 @@ pub fn ask(site: web.Site, rack: Str) -> Reply {
   interpret(web.Response { ..call.response, body }, Clock.now())
 }
 
-// No later request is known to be allowed in two cases. A frozen card may still hold a request that
-// got no response, and would read it together with the next. And the client gives only the status
-// of a redirect whose body breaks off, though its headers may have announced a limit of 0.
+fn read_body(edit call: web.Call) -> List<u8> {
+  var body = List<u8>(), piece = List<u8>()
+  while call.next(edit piece) { body.extend(piece) }
+  body
+}
+
+fn interpret(response: web.Response, now: Moment) -> Reply {
+  // The headers set the limit and the pause, whatever the body is.
+  claim result.pause == Pace.from_headers(response, now).pause
+  claim result.cap
+    == if result.outage is :silent { :closed } else { Pace.from_headers(response, now).cap }
+
+  claim if result.answer is :reading(_) { response.status == 200 and not result.is_worth_retrying }
+  claim (result.outage is :silent)
+    == (response.status == 504 or (500 <= response.status <= 599 and time_to_begin(response) >= 3s))
+  claim if result.answer is :failed(_) and result.outage is not :silent {
+    result.is_worth_retrying
+      == (response.status is 200 | 408 | 429 or 500 <= response.status <= 599)
+  }
+
+  answer = answer_in(response)
+  is_worth_retrying = answer is :failed(_) and response.status is 200 | 408 | 429 | 500..=599
+  Pace { cap, pause } = Pace.from_headers(response, now)
+  outage = outage_after(:status(response.status), time_to_begin(response))
+  Reply { answer, is_worth_retrying, cap, pause }.with_outage(outage)
+}
+
+fn answer_in(response: web.Response) -> Answer {
+  if response.status != 200 {
+    return :failed("the card answered with status {response.status}")
+  }
+
+  body = response.json() catch _ { return :failed("the card's answer isn't JSON") }
+  :reading(Reading.from_json(body.root()))
+}
+
+// How far into the attempt a response began. A slow body doesn't make a quick failure a slow one.
+fn time_to_begin(response: web.Response) -> Duration {
+  response.timing.connect + response.timing.handshake + response.timing.first_byte
+}
+
+// Another request is only known to be allowed if this one never left, or its connection ended. The
+// client gives just the status of a redirect whose body breaks off, or of headers that are too
+// large, and those unseen headers may have announced a limit of 0.
 fn without_headers(sent: web.SendResult, elapsed: Duration) -> Reply {
-  outage = outage_shown_by(sent, elapsed)
-  may_ask_again = sent is :not_sent(_) | :invalid(_) | :lost(_) and outage is not :silent
-  Reply {
+  may_ask_again = sent is :not_sent(_) | :invalid(_) | :lost(_)
+  reply = Reply {
     answer: :failed(reason_for(sent)),
     is_worth_retrying: may_ask_again,
-    cap: if may_ask_again { :unknown } else { :announced(0) },
+    cap: if may_ask_again { :unknown } else { :closed },
     pause: 0s,
-    outage,
   }
+
+  reply.with_outage(outage_after(ending_of(sent), elapsed))
 }
 
 // The client's own words are kept, except where they name settings that a user can't change.
@@ -130,60 +174,28 @@ fn reason_for(sent: web.SendResult) -> Text {
   }
 }
 
-fn outage_shown_by(sent: web.SendResult, elapsed: Duration) -> Outage? {
+fn ending_of(sent: web.SendResult) -> Ending {
   match sent {
-    :timed_out => :silent
-    :lost(_) | :not_sent(:peer_closed) if elapsed >= proxy_patience => :silent
-    :not_sent(:refused(_) | :timed_out | :untrusted(_)) => :unreachable
-    else => outage_behind(try sent.status(), elapsed)
+    :timed_out => :no_response
+    :lost(_) | :not_sent(:peer_closed) => :dropped
+    :not_sent(:refused(_) | :timed_out | :untrusted(_)) => :not_connected
+    else => :status(sent.status() else return :other)
   }
 }
 
-// The status may be a proxy's, which has left the request with a frozen card.
-fn outage_behind(status: u16, elapsed: Duration) -> Outage? {
-  if status == 504 or (status is 500..=599 and elapsed >= proxy_patience) { :silent } else { none }
-}
-
-// How far into the attempt a response began. A slow body doesn't make a quick failure a slow one.
-fn time_to_begin(response: web.Response) -> Duration {
-  response.timing.connect + response.timing.handshake + response.timing.first_byte
-}
-
-fn read_body(edit call: web.Call) -> List<u8> {
-  var body = List<u8>(), piece = List<u8>()
-  while call.next(edit piece) { body.extend(piece) }
-  body
-}
-
-fn interpret(response: web.Response, now: Moment) -> Reply {
-  // The headers set the limit and the pause, whatever the body is.
-  claim result.pause == Pace.from_headers(response, now).pause
-  claim result.cap
-    == if result.outage is :silent { :announced(0) } else { Pace.from_headers(response, now).cap }
-
-  claim if result.answer is :reading(_) { response.status == 200 and not result.is_worth_retrying }
-  claim (result.outage is :silent)
-    == (response.status == 504 or (500 <= response.status <= 599 and time_to_begin(response) >= 3s))
-  claim if result.answer is :failed(_) and result.outage is not :silent {
-    result.is_worth_retrying
-      == (response.status is 200 | 408 | 429 or 500 <= response.status <= 599)
+// A 5xx or a dropped connection may be a proxy's, which has left the request with a frozen card.
+fn outage_after(ending: Ending, elapsed: Duration) -> Outage? {
+  match ending {
+    :no_response | :status(504) => :silent
+    :dropped | :status(500..=599) if elapsed >= proxy_patience => :silent
+    :not_connected => :unreachable
+    :dropped | :status(_) | :other => none
   }
-
-  answer = answer_in(response)
-  Pace { cap, pause } = Pace.from_headers(response, now)
-  if outage_behind(response.status, time_to_begin(response)) is some(outage) {
-    return Reply { answer, is_worth_retrying: false, cap: :announced(0), pause, outage }
-  }
-
-  is_worth_retrying = answer is :failed(_) and response.status is 200 | 408 | 429 | 500..=599
-  Reply { answer, is_worth_retrying, cap, pause }
 }
 
-fn answer_in(response: web.Response) -> Answer {
-  if response.status != 200 {
-    return :failed("the card answered with status {response.status}")
-  }
-
-  body = response.json() catch _ { return :failed("the card's answer isn't JSON") }
-  :reading(Reading.from_json(body.root()))
+// A card that has stopped answering may still hold the request, and would read it together with the
+// next. So it's closed, whatever else the attempt showed.
+fn Reply.with_outage(take self, outage: Outage?) -> Reply {
+  if outage is not :silent { return Reply { ..self, outage } }
+  Reply { ..self, outage, is_worth_retrying: false, cap: :closed }
 }

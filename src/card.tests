@@ -67,7 +67,7 @@ test "only a 408, a 429 and a 5xx are retried, of the statuses that give no read
   status = u16(each(201..600))
   reply = ask_card(web.reply(status, one_phase))
   expect reply.answer == :failed("the card answered with status {status}")
-  expect reply.cap == if status == 504 { :announced(0) } else { :unknown }
+  expect reply.cap == if status == 504 { :closed } else { :unknown }
   expect reply.is_worth_retrying
     == (status == 408 or status == 429 or (status >= 500 and status != 504))
 }

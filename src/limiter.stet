@@ -12,7 +12,11 @@ pub type WindowLength = time.Seconds where 0s < it <= 24h
 pub data Limit { requests: RequestCount, window: WindowLength }
 
 // What the end of a request showed about the card's limit.
-pub type Cap = usual | announced(Size) | unknown
+pub type Cap =
+  | usual
+  | announced(Size)
+  | unknown
+  | closed  // The card isn't to be asked again, whatever limit it may have announced.
 
 pub type Turn = now | after(Duration) | closed
 
@@ -83,6 +87,7 @@ pub fn Limiter.record(edit self, now: MonotonicTime, cap: Cap, pause: Duration) 
   claim @resume_at >= now + pause
   claim if cap is :announced(requests) { @allowance <= requests }
   claim if cap is :unknown { @allowance == 1 }
+  claim if cap is :closed { @allowance == 0 }
 
   spec before = @recent
   :allowed = @recent.try_take(@limit.padded(), now) else panic("the request had a turn")
@@ -92,6 +97,7 @@ pub fn Limiter.record(edit self, now: MonotonicTime, cap: Cap, pause: Duration) 
     :usual => @limit.requests
     :announced(requests) => min(requests, @limit.requests)
     :unknown => 1  // The card may have turned busy, so assume its lowest limit.
+    :closed => 0
   }
 
   // The window has counted this request too, so it still covers everything in `counted`.

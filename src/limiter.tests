@@ -38,8 +38,8 @@ test "an unknown limit is taken to be one request" {
     == [1020, 1020, 2040, 3060]
 }
 
-test "a limit of 0 closes the card" {
-  expect send_times(three_a_second, [:announced(0), :usual]) == [1020]
+test "a card that's closed, or has announced a limit of 0, gets no more turns" {
+  expect send_times(three_a_second, [each(Cap.closed, :announced(0)), :usual]) == [1020]
 }
 
 test "a pause delays the next turn" {

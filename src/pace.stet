@@ -11,9 +11,9 @@ pub data Pace { cap: Cap, pause: Duration }
 // A limit that can't be read allows one request at most.
 spec fn keeps_within(cap: Cap, announced: [u8]) -> Bool {
   if announced.to_int() is some(limit) and Size.of(limit) is not none {
-    cap is :announced(requests) and requests <= limit
+    cap is :closed or (cap is :announced(requests) and requests <= limit)
   } else {
-    cap is :unknown | :announced(0 | 1)
+    cap is :closed | :unknown | :announced(0 | 1)
   }
 }
 
@@ -52,11 +52,11 @@ pub fn Pace.from_headers(response: web.Response, now: Moment) -> Pace {
     }
   }
 
-  claim if response.status == 429 { result.cap is :unknown | :announced(0 | 1) }
-  claim result.pause <= 5m or result.cap is :announced(0)
+  claim if response.status == 429 { result.cap is :closed | :unknown | :announced(0 | 1) }
+  claim (result.pause > 5m) == (result.cap is :closed)
 
   pause = pause_in(response, now)
-  Pace { cap: if pause > longest_pause { :announced(0) } else { cap_in(response) }, pause }
+  Pace { cap: if pause > longest_pause { :closed } else { cap_in(response) }, pause }
 }
 
 // A date in a Retry-After is by the card's clock, which may be far from ours.

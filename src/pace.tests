@@ -34,7 +34,7 @@ test "a limit that isn't UTF-8 is unreadable, and not absent" {
 test "a card may ask for a pause of up to five minutes" {
   expect ask_card(web.reply(503, "", [("Retry-After", "300")])).pause == 5m
   expect ask_card(web.reply(503, "", [("Retry-After", "300")])).cap == :unknown
-  expect ask_card(web.reply(503, "", [("Retry-After", "301")])).cap == :announced(0)
+  expect ask_card(web.reply(503, "", [("Retry-After", "301")])).cap == :closed
 }
 
 test "a pause in fractions of a second is rounded up" { expect pause_after("2.5") == 3s }
@@ -90,7 +90,7 @@ test "each part of a joined limit counts" {
 test "each whole number in a joined pause counts" {
   expect pause_after(each("1, 3", "3,1", "x, 3", "3,", "3, 4.5", "3, -9")) == 3s
   expect pause_after("{time.format_http(Clock.now() + 60s)}, 3") == 3s
-  expect ask_card(web.reply(503, "", [("Retry-After", "1, 301")])).cap == :announced(0)
+  expect ask_card(web.reply(503, "", [("Retry-After", "1, 301")])).cap == :closed
 }
 
 test "repeated headers mean the same once a proxy has joined them" (
