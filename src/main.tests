@@ -1,4 +1,5 @@
 // These tests run the real main against fake cards, on a simulated machine.
+import json { Json }
 import server/scenarios { FakeResponse, PeerRequest, Peers, peer_address, run_command, set_peer }
 
 with scenarios
@@ -22,17 +23,19 @@ fn balanced_with(l1: Str, l2: Str, l3: Str) -> Text {
 
 fn with_each_phase(members: Str) -> Text { balanced_with(members, members, members) }
 
-fn fifth_at(degrees: Int) -> Text {
-  `"harmonics":[{"order":5,"amps":12,"degrees":` + "{degrees}\}]"
+// The members of a phase that lists 12 A of one order, and may have a THD beside that.
+fn listing(order: Int, degrees: Int, thd: Str?) -> Text {
+  list = "\"harmonics\":[\{\"order\":{order},\"amps\":12,\"degrees\":{degrees}\}]"
+  if thd is some(percent) { "\"thd_percent\":{percent},{list}" } else { list }
 }
 
-// Gives each phase a THD beside its list.
-fn with_thd(phases: Str, percent: Str) -> Text {
-  phases.replace(`"harmonics"`, `"thd_percent":` + percent + `,"harmonics"`)
-}
+// These are in step, so they add up.
+fn thirds(thd: Str? = none) -> Text { with_each_phase(listing(3, 0, thd)) }
 
-const thirds = with_each_phase(`"harmonics":[{"order":3,"amps":12,"degrees":0}]`)
-const fifths = balanced_with(fifth_at(0), fifth_at(120), fifth_at(240))
+// These cancel.
+fn fifths(thd: Str? = none) -> Text {
+  balanced_with(listing(5, 0, thd), listing(5, 120, thd), listing(5, 240, thd))
+}
 
 table phases_of(rack: Str) -> Text? {
   "balanced"   => `{"L1":{"amps":9,"degrees":0},"L2":{"amps":9,"degrees":-120},"L3":{"amps":9,"degrees":120}}`
@@ -41,16 +44,16 @@ table phases_of(rack: Str) -> Text? {
   "no-l2"      => `{"L1":{"amps":7,"degrees":0},"L3":{"amps":7,"degrees":120}}`
   "only-l1"    => `{"L1":{"amps":8,"degrees":0}}`
   "idle"       => `{"L1":{"amps":90,"degrees":0},"L2":{"amps":0,"degrees":null},"L3":{"amps":0,"degrees":null}}`
-  "third"      => thirds
-  "fifth"      => fifths
-  "empty-60"   => with_thd(with_each_phase(`"harmonics":[]`), "60")
-  "third-70"   => with_thd(thirds, "70")
-  "fifth-61"   => with_thd(fifths, "61")
-  "fifth-61.1" => with_thd(fifths, "61.1")
+  "third"      => thirds()
+  "fifth"      => fifths()
+  "empty-60"   => with_each_phase(`"thd_percent":60,"harmonics":[]`)
+  "third-70"   => thirds(thd: "70")
+  "fifth-61"   => fifths(thd: "61")
+  "fifth-61.1" => fifths(thd: "61.1")
   "silent"     => with_each_phase(`"harmonics":null`)
   "thd"        => with_each_phase(`"thd_percent":60`)
   "garbled"    => with_each_phase(`"thd_percent":"60"`)
-  "huge"       => thirds + " ".repeat(17_000_000)
+  "huge"       => thirds() + " ".repeat(17_000_000)
   else         => none
 }
 
@@ -71,22 +74,64 @@ Cards is Peers {
 
 with Peers = Cards {}
 
-fn card_json(name: Str, racks: [Str]) -> Text {
-  listed = racks.map(rack => `{"name":"` + rack + `","neutral_rating_amps":20}`).join(",")
-  `{"url":"`
-    + peer_address(name)
-    + `","request_limit":2,"window_seconds":1,"racks":[`
-    + listed
-    + "]\}"
+// ## Inventories
+
+// These mirror the inventory's JSON. Their types are loose, so that a test can break its rules.
+data RackEntry {
+  name: Text,
+  rating: Int?,
+  misnamed_rating: Int? = none,
+  assumed_thd: json.RawJson? = none,
 }
 
-fn with_inventory(cards: [Text], story: fn()) {
-  listing = `{"cards":[` + cards.join(",") + "]\}"
+data CardEntry {
+  url: Text,
+  request_limit: Int = 2,
+  window_seconds: F64 = 1.0,
+  racks: List<RackEntry>,
+}
+
+data InventoryFile { cards: List<CardEntry> }
+
+RackEntry is Json {
+  rating as "neutral_rating_amps"
+  misnamed_rating as "rating"
+  assumed_thd as "assumed_thd_percent"
+}
+
+CardEntry is Json
+InventoryFile is Json
+
+fn card_at(url: Str, racks: [Str], rating: Int = 20) -> CardEntry {
+  CardEntry { url, racks: racks.map(name => RackEntry { name, rating }) }
+}
+
+fn fake_card(name: Str, racks: [Str], rating: Int = 20) -> CardEntry {
+  card_at(peer_address(name), racks, rating)
+}
+
+// Nothing listens at this card's port.
+fn switched_off(port: Int, racks: [Str]) -> CardEntry { card_at("http://127.0.0.1:{port}", racks) }
+
+// The card at 127.0.0.N, which is switched off and has one rack.
+fn numbered_card(number: Int, rack: Str) -> CardEntry {
+  card_at("http://127.0.0.{number}:1", [rack])
+}
+
+// Gives the named rack an assumed THD of its own, written just like this.
+fn CardEntry.assuming(take self, name: Str, percent: Str) -> CardEntry {
+  edit rack = @racks.first_where(entry => entry.name == name) else panic("the card has that rack")
+  rack.assumed_thd = json.RawJson.read_json(percent) else panic("the THD is written as JSON")
+  self
+}
+
+fn with_inventory(cards: List<CardEntry>, story: fn()) {
+  listing = json.encode(InventoryFile { cards })
   scenarios.run(main, autostart: false, files: [("racks.json", listing)], story)
 }
 
 test "it prints every rack, worst first, and exits with 1 if one is over" {
-  cards = [card_json("east", ["no-l3", "balanced", "unknown"]), card_json("west", ["lopsided"])]
+  cards = [fake_card("east", ["no-l3", "balanced", "unknown"]), fake_card("west", ["lopsided"])]
   with_inventory(cards, () => {
     run = run_command("racks.json")
     expect run.stdout == """
@@ -105,14 +150,14 @@ test "it prints every rack, worst first, and exits with 1 if one is over" {
 }
 
 test "it exits with 0 if every rack is ok" {
-  with_inventory([card_json("east", ["balanced"])], () => {
+  with_inventory([fake_card("east", ["balanced"])], () => {
     run = run_command("racks.json")
     expect run.exit_code == 0 and run.stdout.contains("\n1 rack: 0 over, 0 suspect, 1 ok,")
   })
 }
 
 test "idle phases with no angle don't hide an overload" {
-  east = card_json("east", ["idle"]).replace(`"neutral_rating_amps":20`, `"neutral_rating_amps":30`)
+  east = fake_card("east", ["idle"], rating: 30)
   with_inventory([east], () => {
     run = run_command("racks.json")
     expect run.stdout.lines()[1].words().list().join(" ")
@@ -121,14 +166,8 @@ test "idle phases with no angle don't hide an overload" {
   })
 }
 
-// Gives the named rack an assumed THD of its own, written just like this.
-fn assuming(card_listing: Str, rack: Str, percent: Str) -> Text {
-  card_listing.replace("\"{rack}\",", "\"{rack}\",\"assumed_thd_percent\":{percent},")
-}
-
 test "harmonics come from a list, a THD or an assumed THD" {
-  east = card_json("east", ["fifth", "silent", "thd", "garbled", "third"])
-    .replace(`"neutral_rating_amps":20`, `"neutral_rating_amps":30`)
+  east = fake_card("east", ["fifth", "silent", "thd", "garbled", "third"], rating: 30)
   with_inventory([east], () => {
     run = run_command("--assume-thd 50 racks.json")
     expect run.stdout == """
@@ -148,8 +187,7 @@ test "harmonics come from a list, a THD or an assumed THD" {
 }
 
 test "a THD that exceeds its list by more than 0.20 A counts, and an assumed one never does" {
-  east = card_json("east", ["empty-60", "third-70", "fifth-61", "fifth-61.1", "fifth"])
-    .replace(`"neutral_rating_amps":20`, `"neutral_rating_amps":30`)
+  east = fake_card("east", ["empty-60", "third-70", "fifth-61", "fifth-61.1", "fifth"], rating: 30)
   with_inventory([east], () => {
     run = run_command(each("", "--assume-thd 500 ") + "racks.json")
     expect run.stdout == """
@@ -177,14 +215,14 @@ test "a rack's own assumed THD comes before the option's, even if it's 0" {
     ("null", "--assume-thd 0.1 ", "0.06"),
     ("null", "", "0.00"),
   )
-  with_inventory([assuming(card_json("east", ["silent"]), "silent", own)], () => {
+  with_inventory([fake_card("east", ["silent"]).assuming("silent", own)], () => {
     expect run_command("{option}racks.json").stdout.lines()[1].words().get(6) == worst
   })
 }
 
 test "an assumed THD gives a rack that can't be reached no values" {
-  off = switched_off_json(1, ["A01", "A02", "A03", "A04"])
-  listing = assuming(assuming(assuming(off, "A01", "0"), "A02", each("12.5", "0.1")), "A03", "500")
+  off = switched_off(1, ["A01", "A02", "A03", "A04"])
+  listing = off.assuming("A01", "0").assuming("A02", each("12.5", "0.1")).assuming("A03", "500")
   with_inventory([each(off, listing)], () => {
     run = run_command(each("", "--assume-thd 30 ", "--assume-thd 500 ") + "racks.json")
     expect run.stdout == """
@@ -204,7 +242,7 @@ test "an assumed THD gives a rack that can't be reached no values" {
 
 test "a bad --assume-thd is refused before any card is asked, even if no rack would use it" {
   percent = each("500.1", "12.34", "-1", "-0.04", "nan", "50%", "1e99")
-  with_inventory([assuming(card_json("east", ["silent"]), "silent", "20")], () => {
+  with_inventory([fake_card("east", ["silent"]).assuming("silent", "20")], () => {
     run = run_command("--assume-thd {percent} racks.json")
     expect run.stderr.contains("--assume-thd")
     expect run.exit_code == 2 and run.stdout == "" and Peers.requests == 0
@@ -213,7 +251,7 @@ test "a bad --assume-thd is refused before any card is asked, even if no rack wo
 
 test "a bad assumed_thd_percent is refused before any card is asked" {
   percent = each("500.1", "12.34", "-1", "1e99", `"x"`, `"501"`, "true", "[30]")
-  east = assuming(assuming(card_json("east", ["thd", "silent"]), "thd", "20"), "silent", percent)
+  east = fake_card("east", ["thd", "silent"]).assuming("thd", "20").assuming("silent", percent)
   with_inventory([east], () => {
     run = run_command(each("", "--assume-thd 30 ") + "racks.json")
     expect run.stderr.contains("assumed_thd_percent")
@@ -227,14 +265,14 @@ test "a suspect gives exit code 3, unless a rack is over, and isn't asked for ag
     ("balanced", 3, "2 racks: 0 over, 1 suspect, 1 ok, 0 incomplete."),
     ("third", 1, "2 racks: 1 over, 1 suspect, 0 ok, 0 incomplete."),
   )
-  with_inventory([card_json("east", [suspect, other])], () => {
+  with_inventory([fake_card("east", [suspect, other])], () => {
     run = run_command("racks.json")
     expect run.exit_code == exit_code and run.stdout.contains(summary) and Peers.requests == 2
   })
 }
 
 test "a card that's down makes only its own racks incomplete, and the exit code 3" {
-  with_inventory([card_json("east", ["balanced"]), card_json("west", ["lopsided"])], () => {
+  with_inventory([fake_card("east", ["balanced"]), fake_card("west", ["lopsided"])], () => {
     set_peer("west", each(:status(500), :drop))
     run = run_command("racks.json")
     expect run.stdout.contains("2 racks: 0 over, 0 suspect, 1 ok, 1 incomplete.")
@@ -243,21 +281,16 @@ test "a card that's down makes only its own racks incomplete, and the exit code 
 }
 
 test "a whole answer of 17 MB is too large, and gets three attempts" {
-  with_inventory([card_json("east", ["huge", "balanced"])], () => {
+  with_inventory([fake_card("east", ["huge", "balanced"])], () => {
     run = run_command("racks.json")
     expect run.stdout.lines()[2].ends_with("  the card's answer is too large")
     expect run.stdout.contains("1 ok, 1 incomplete.") and Peers.requests == 4
   })
 }
 
-// Nothing listens at this card's port.
-fn switched_off_json(port: Int, racks: [Str]) -> Text {
-  card_json("east", racks).replace(peer_address("east"), "http://127.0.0.1:{port}")
-}
-
 test "a switched-off card holds up the report for just one rack's attempts" {
-  off = switched_off_json(1, ["A01", "A02", "A03", "A04", "A05", "A06", "A07", "A08"])
-  with_inventory([off.replace(`"window_seconds":1`, `"window_seconds":60`)], () => {
+  off = switched_off(1, ["A01", "A02", "A03", "A04", "A05", "A06", "A07", "A08"])
+  with_inventory([CardEntry { ..off, window_seconds: 60.0 }], () => {
     run = scenarios.start_command("racks.json")
     expect run.wait_for_exit(185s) == 3 and run.stderr() == ""
     expect run.stdout() == """
@@ -280,9 +313,9 @@ test "a switched-off card holds up the report for just one rack's attempts" {
 
 test "each switched-off card is given up on by itself" {
   cards = [
-    switched_off_json(1, ["A01", "A02"]),
-    card_json("west", ["balanced"]),
-    switched_off_json(2, ["B01", "B02", "B03"]),
+    switched_off(1, ["A01", "A02"]),
+    fake_card("west", ["balanced"]),
+    switched_off(2, ["B01", "B02", "B03"]),
   ]
 
   with_inventory(cards, () => {
@@ -304,11 +337,6 @@ test "each switched-off card is given up on by itself" {
   })
 }
 
-// The card at 127.0.0.N, which is switched off and has one rack.
-fn numbered_card(number: Int, rack: Str) -> Text {
-  switched_off_json(1, [rack]).replace("127.0.0.1", "127.0.0.{number}")
-}
-
 test "a room with a card for each rack keeps the inventory's order" {
   names = List.filled_by(150, i => "R{150 - i}")
   with_inventory(List.filled_by(150, i => numbered_card(i + 1, names[i])), () => {
@@ -322,7 +350,7 @@ test "a room with a card for each rack keeps the inventory's order" {
 
 test "no number below the table has a comma" {
   names = List.filled_by(1000, i => "R{i}")
-  with_inventory([switched_off_json(1, names.map(name => name[..]))], () => {
+  with_inventory([switched_off(1, names.map(name => name[..]))], () => {
     run = run_command("--recheck 0 racks.json")
     expect run.stdout.lines()[1002..1004]
       == ["1000 racks: 0 over, 0 suspect, 0 ok, 1000 incomplete.", "Recheck: 0 of 1000 completed."]
@@ -332,7 +360,7 @@ test "no number below the table has a comma" {
 }
 
 test "a card or a rack that's repeated far down the inventory is refused at once" {
-  (last, message): (Text, Str) =
+  (last, message): (CardEntry, Str) =
     each((numbered_card(1, "R41"), "127.0.0.1"), (numbered_card(41, "R17"), "R17"))
   with_inventory(List.filled_by(40, i => numbered_card(i + 1, "R{i + 1}")) + [last], () => {
     run = scenarios.start_command("racks.json")
@@ -341,7 +369,7 @@ test "a card or a rack that's repeated far down the inventory is refused at once
 }
 
 test "a card that announces a limit of 0 costs no rack its row" {
-  cards = [card_json("closed", ["balanced", "no-l3"]), card_json("west", ["lopsided"])]
+  cards = [fake_card("closed", ["balanced", "no-l3"]), fake_card("west", ["lopsided"])]
   with_inventory(cards, () => {
     run = run_command("racks.json")
     expect run.stdout.count("the card is accepting no requests") == 2
@@ -351,17 +379,15 @@ test "a card that announces a limit of 0 costs no rack its row" {
 }
 
 test "whatever fails, an overloaded rack is never passed" {
-  with_inventory([card_json("east", [each("lopsided", "third", "thd", "garbled")])], () => {
+  with_inventory([fake_card("east", [each("lopsided", "third", "thd", "garbled")])], () => {
     run = simulate(() => run_command("racks.json"))
     expect run.exit_code != 0 and not run.stdout.contains("1 ok")
   })
 }
 
 test "the longest window and the largest rating are accepted" {
-  east = card_json("east", ["lopsided"])
-    .replace(`"window_seconds":1`, `"window_seconds":86400`)
-    .replace(`"neutral_rating_amps":20`, `"neutral_rating_amps":1000000`)
-  with_inventory([east], () => {
+  east = fake_card("east", ["lopsided"], rating: 1_000_000)
+  with_inventory([CardEntry { ..east, window_seconds: 86_400.0 }], () => {
     run = scenarios.start_command("racks.json")
     expect run.wait_for_exit(24h) is none and Peers.requests == 0
     expect run.wait_for_exit(1h) == 0
@@ -369,7 +395,7 @@ test "the longest window and the largest rating are accepted" {
 }
 
 test "it exits with 4 if the report can't be written" {
-  with_inventory([card_json("east", ["balanced"])], () => {
+  with_inventory([fake_card("east", ["balanced"])], () => {
     run = scenarios.start_command("racks.json")
     run.close_output()
     expect run.wait_for_exit(1m) == 4 and run.stderr().contains("no report")
@@ -377,19 +403,21 @@ test "it exits with 4 if the report can't be written" {
 }
 
 test "a bad inventory is refused before any card is asked" {
-  east = card_json("east", ["balanced"])
-  (cards, message): (Text, Text) = each(
-    ("", "the inventory has no racks"),
-    (east + "," + card_json("east", ["lopsided"]), "is listed twice"),
-    (east.replace(`"request_limit":2`, `"request_limit":0`), ":1: request_limit must be"),
-    (east.replace(`"window_seconds":1`, `"window_seconds":0`), ":1: window_seconds"),
-    (east.replace(`"window_seconds":1`, `"window_seconds":86401`), ":1: window_seconds"),
-    (east + "," + card_json("west", ["balanced"]), "rack balanced is listed twice"),
-    (east.replace("http", "ftp"), "cards[0].url"),
-    (east.replace(`,"neutral_rating_amps":20`, ""), "neutral_rating_amps"),
-    (east.replace("neutral_rating_amps", "rating"), "isn't allowed here"),
+  east = fake_card("east", ["balanced"])
+  unrated = RackEntry { name: "balanced", rating: none }
+  misnamed = RackEntry { ..unrated, misnamed_rating: 20 }
+  (cards, message): (List<CardEntry>, Text) = each(
+    ([], "the inventory has no racks"),
+    ([east, fake_card("east", ["lopsided"])], "is listed twice"),
+    ([CardEntry { ..east, request_limit: 0 }], ":1: request_limit must be"),
+    ([CardEntry { ..east, window_seconds: 0.0 }], ":1: window_seconds"),
+    ([CardEntry { ..east, window_seconds: 86_401.0 }], ":1: window_seconds"),
+    ([east, fake_card("west", ["balanced"])], "rack balanced is listed twice"),
+    ([card_at("ftp://127.0.0.1:1", ["balanced"])], "cards[0].url"),
+    ([CardEntry { ..east, racks: [unrated] }], "neutral_rating_amps"),
+    ([CardEntry { ..east, racks: [misnamed] }], "isn't allowed here"),
   )
-  with_inventory([cards], () => {
+  with_inventory(cards, () => {
     run = run_command("racks.json")
     expect run.stderr.contains(message)
     expect run.exit_code == 2 and run.stdout == "" and Peers.requests == 0
@@ -398,10 +426,10 @@ test "a bad inventory is refused before any card is asked" {
 
 test "a name that can't be asked for is refused before any card is asked" {
   name = each("..", "%2e%2e", "..;1", "%00")
-  cards: List<Text> = each(
-    [card_json("east", [name])],
-    [card_json("east", ["balanced", name])],
-    [card_json("east", ["balanced"]), card_json("west", [name])],
+  cards: List<CardEntry> = each(
+    [fake_card("east", [name])],
+    [fake_card("east", ["balanced", name])],
+    [fake_card("east", ["balanced"]), fake_card("west", [name])],
   )
   with_inventory(cards, () => {
     run = run_command("racks.json")
@@ -412,7 +440,7 @@ test "a name that can't be asked for is refused before any card is asked" {
 
 test "an odd name that can be asked for is still polled" {
   names: List<Str> = ["50%", "a;b", "...", "a%2eb", "%2f", "~~a"]
-  with_inventory([card_json("east", names)], () => {
+  with_inventory([fake_card("east", names)], () => {
     run = run_command("racks.json")
     expect run.exit_code == 3 and run.stdout.contains("6 racks") and Peers.requests == 6
   })
@@ -426,8 +454,8 @@ test "the inventory has to be named, and to exist" {
 
 test "a rack that's completed is judged and ranked like any other, and the rest keep their rows" {
   cards = [
-    card_json("east", ["no-l3~balanced", "balanced~lopsided", "no-l3~no-l2", "no-l2~unknown"]),
-    card_json("west", ["only-l1~no-l2", "unknown~no-l3", "unknown~thd", "no-l2~lopsided"]),
+    fake_card("east", ["no-l3~balanced", "balanced~lopsided", "no-l3~no-l2", "no-l2~unknown"]),
+    fake_card("west", ["only-l1~no-l2", "unknown~no-l3", "unknown~thd", "no-l2~lopsided"]),
   ]
 
   with_inventory(cards, () => {
@@ -453,7 +481,7 @@ test "a rack that's completed is judged and ranked like any other, and the rest 
 }
 
 test "each rack is asked for at its own card, in a recheck too" {
-  cards = [card_json("east", ["balanced", "no-l2"]), card_json("west", ["no-l3"])]
+  cards = [fake_card("east", ["balanced", "no-l2"]), fake_card("west", ["no-l3"])]
   with_inventory(cards, () => {
     expect run_command("--recheck 0 racks.json").exit_code == 3
     expect Peers.log.sorted()
@@ -462,7 +490,7 @@ test "each rack is asked for at its own card, in a recheck too" {
 }
 
 test "the longest wait is kept, and the exit code follows the final rows" {
-  with_inventory([card_json("east", ["no-l3~balanced"])], () => {
+  with_inventory([fake_card("east", ["no-l3~balanced"])], () => {
     run = scenarios.start_command("--recheck 600 racks.json")
     expect run.wait_for_exit(601s) is none and Peers.requests == 1 and run.stdout() == ""
     expect run.wait_for_exit(1s) == 0 and run.stdout().contains("Recheck: 1 of 1 completed.")
@@ -470,7 +498,7 @@ test "the longest wait is kept, and the exit code follows the final rows" {
 }
 
 test "a suspect is complete, so it isn't rechecked or waited for" {
-  with_inventory([card_json("east", ["thd~balanced", "garbled~balanced"])], () => {
+  with_inventory([fake_card("east", ["thd~balanced", "garbled~balanced"])], () => {
     run = scenarios.start_command("--recheck 600 racks.json")
     expect run.wait_for_exit(2s) == 3 and Peers.requests == 2
     expect run.stdout().contains("2 suspect, 0 ok, 0 incomplete.\nRecheck: 0 of 0 completed.\n")
@@ -478,24 +506,24 @@ test "a suspect is complete, so it isn't rechecked or waited for" {
 }
 
 test "a recheck of cards that are still switched off only adds its line to the report" {
-  (options, cards, counts): (Str, List<Text>, Str) = each(
-    ("--recheck 0", [switched_off_json(1, ["A01"])], "0 of 1"),
+  (options, cards, counts): (Str, List<CardEntry>, Str) = each(
+    ("--recheck 0", [switched_off(1, ["A01"])], "0 of 1"),
     (
       "--recheck 1",
-      [switched_off_json(1, ["A01", "A02", "A03"]), switched_off_json(2, ["B01", "B02"])],
+      [switched_off(1, ["A01", "A02", "A03"]), switched_off(2, ["B01", "B02"])],
       "0 of 5",
     ),
     (
       "--recheck 3",
       [
-        switched_off_json(2, ["B01"]).replace(`"window_seconds":1`, `"window_seconds":0.2`),
-        switched_off_json(1, ["A01", "A02"]).replace(`"window_seconds":1`, `"window_seconds":0.1`),
+        CardEntry { ..switched_off(2, ["B01"]), window_seconds: 0.2 },
+        CardEntry { ..switched_off(1, ["A01", "A02"]), window_seconds: 0.1 },
       ],
       "0 of 3",
     ),
     (
       "--assume-thd 40 --recheck 2",
-      [assuming(switched_off_json(1, ["A01", "A02"]), "A01", "12.5")],
+      [switched_off(1, ["A01", "A02"]).assuming("A01", "12.5")],
       "0 of 2",
     ),
   )
@@ -504,14 +532,15 @@ test "a recheck of cards that are still switched off only adds its line to the r
     plain = run_command("racks.json").stdout
     run = run_command("{options} racks.json")
     expect not plain.contains("Recheck")
-    expect run.stdout == plain.replace("Currents", "Recheck: {counts} completed.\nCurrents")
+    (above, some(legend)) = plain.cut_text("Currents") else panic("a report has a legend")
+    expect run.stdout == "{above}Recheck: {counts} completed.\nCurrents{legend}"
     expect run.exit_code == 3 and run.stderr == ""
   })
 }
 
 test "a bad --recheck is refused before any card is asked" {
   seconds = each("601", "1.5", "-1", "5s", "x", "99999999999999999999")
-  with_inventory([card_json("east", ["balanced"])], () => {
+  with_inventory([fake_card("east", ["balanced"])], () => {
     run = run_command("--recheck {seconds} racks.json")
     expect run.stderr.contains("--recheck")
     expect run.exit_code == 2 and run.stdout == "" and Peers.requests == 0
@@ -519,14 +548,14 @@ test "a bad --recheck is refused before any card is asked" {
 }
 
 test "a bad inventory is refused without waiting for a recheck" {
-  with_inventory([card_json("east", ["A01"]), card_json("west", ["A01"])], () => {
+  with_inventory([fake_card("east", ["A01"]), fake_card("west", ["A01"])], () => {
     run = scenarios.start_command("--recheck 600 racks.json")
     expect run.wait_for_exit(1s) == 2 and run.stdout() == "" and run.stderr().contains("A01")
   })
 }
 
 test "whatever fails, a recheck never joins two answers into a complete rack" {
-  with_inventory([card_json("east", ["no-l3~no-l2"])], () => {
+  with_inventory([fake_card("east", ["no-l3~no-l2"])], () => {
     run = simulate(() => run_command("--recheck 1 racks.json"))
     expect run.exit_code != 0 and not run.stdout.contains("0 incomplete")
   })
