@@ -4,11 +4,7 @@ import server/scenarios { FakeResponse, PeerRequest, Peers, peer_address, run_co
 
 with scenarios
 
-// Each card has the racks below, but the one named "closed" announces a limit of 0. The request
-// limits are tested in poll.tests.
-//
-// A rack named "a~b" answers as "a" the first time, and as "b" after that.
-shared type Cards { requests: Int = 0, asked_for: Set<Text> = Set(), log: List<Text> = [] }
+// ## The fake cards
 
 // 20 A at 0°, 240° and 120°, each with these members as well.
 fn balanced_with(l1: Str, l2: Str, l3: Str) -> Text {
@@ -24,37 +20,47 @@ fn balanced_with(l1: Str, l2: Str, l3: Str) -> Text {
 fn with_each_phase(members: Str) -> Text { balanced_with(members, members, members) }
 
 // The members of a phase that lists 12 A of one order, and may have a THD beside that.
-fn listing(order: Int, degrees: Int, thd: Str?) -> Text {
+fn list_of(order: Int, degrees: Int, thd: Str?) -> Text {
   list = "\"harmonics\":[\{\"order\":{order},\"amps\":12,\"degrees\":{degrees}\}]"
   if thd is some(percent) { "\"thd_percent\":{percent},{list}" } else { list }
 }
 
 // These are in step, so they add up.
-fn thirds(thd: Str? = none) -> Text { with_each_phase(listing(3, 0, thd)) }
+fn thirds(thd: Str? = none) -> Text { with_each_phase(list_of(3, 0, thd)) }
 
 // These cancel.
 fn fifths(thd: Str? = none) -> Text {
-  balanced_with(listing(5, 0, thd), listing(5, 120, thd), listing(5, 240, thd))
+  balanced_with(list_of(5, 0, thd), list_of(5, 120, thd), list_of(5, 240, thd))
 }
 
 table phases_of(rack: Str) -> Text? {
-  "balanced"   => `{"L1":{"amps":9,"degrees":0},"L2":{"amps":9,"degrees":-120},"L3":{"amps":9,"degrees":120}}`
-  "lopsided"   => `{"L1":{"amps":30,"degrees":0},"L2":{"amps":5,"degrees":240},"L3":{"amps":5,"degrees":480}}`
-  "no-l3"      => `{"L1":{"amps":30,"degrees":0},"L2":{"amps":5,"degrees":240}}`
-  "no-l2"      => `{"L1":{"amps":7,"degrees":0},"L3":{"amps":7,"degrees":120}}`
-  "only-l1"    => `{"L1":{"amps":8,"degrees":0}}`
-  "idle"       => `{"L1":{"amps":90,"degrees":0},"L2":{"amps":0,"degrees":null},"L3":{"amps":0,"degrees":null}}`
-  "third"      => thirds()
-  "fifth"      => fifths()
-  "empty-60"   => with_each_phase(`"thd_percent":60,"harmonics":[]`)
-  "third-70"   => thirds(thd: "70")
-  "fifth-61"   => fifths(thd: "61")
-  "fifth-61.1" => fifths(thd: "61.1")
-  "silent"     => with_each_phase(`"harmonics":null`)
-  "thd"        => with_each_phase(`"thd_percent":60`)
-  "garbled"    => with_each_phase(`"thd_percent":"60"`)
-  "huge"       => thirds() + " ".repeat(17_000_000)
-  else         => none
+  "balanced"     => `{"L1":{"amps":9,"degrees":0},"L2":{"amps":9,"degrees":-120},"L3":{"amps":9,"degrees":120}}`
+  "lopsided"     => `{"L1":{"amps":30,"degrees":0},"L2":{"amps":5,"degrees":240},"L3":{"amps":5,"degrees":480}}`
+  "no-l3"        => `{"L1":{"amps":30,"degrees":0},"L2":{"amps":5,"degrees":240}}`
+  "no-l2"        => `{"L1":{"amps":7,"degrees":0},"L3":{"amps":7,"degrees":120}}`
+  "only-l1"      => `{"L1":{"amps":8,"degrees":0}}`
+  "idle"         => `{"L1":{"amps":90,"degrees":0},"L2":{"amps":0,"degrees":null},"L3":{"amps":0,"degrees":null}}`
+  "third"        => thirds()
+  "fifth"        => fifths()
+  "empty-60"     => with_each_phase(`"thd_percent":60,"harmonics":[]`)
+  "third-70"     => thirds(thd: "70")
+  "fifth-61"     => fifths(thd: "61")
+  "fifth-61.1"   => fifths(thd: "61.1")
+  "no-harmonics" => with_each_phase(`"harmonics":null`)
+  "thd"          => with_each_phase(`"thd_percent":60`)
+  "garbled"      => with_each_phase(`"thd_percent":"60"`)
+  "huge"         => thirds() + " ".repeat(17_000_000)
+  else           => none
+}
+
+// Each card has the racks above, but the one named "closed" announces a limit of 0. The request
+// limits are tested in poll.tests.
+//
+// A rack named "a~b" answers as "a" the first time, and as "b" after that.
+shared type Cards {
+  requests: Int = 0,
+  asked_for: Set<Text> = Set(),
+  log: List<Text> = [],  // the card and the rack of each request
 }
 
 Cards is Peers {
@@ -74,7 +80,7 @@ Cards is Peers {
 
 with Peers = Cards {}
 
-// ## Inventories
+// ## Building an inventory
 
 // These mirror the inventory's JSON. Their types are loose, so that a test can break its rules.
 data RackEntry {
@@ -130,6 +136,8 @@ fn with_inventory(cards: List<CardEntry>, story: fn()) {
   scenarios.run(main, autostart: false, files: [("racks.json", listing)], story)
 }
 
+// ## The report and the exit code
+
 test "it prints every rack, worst first, and exits with 1 if one is over" {
   cards = [fake_card("east", ["no-l3", "balanced", "unknown"]), fake_card("west", ["lopsided"])]
   with_inventory(cards, () => {
@@ -166,17 +174,68 @@ test "idle phases with no angle don't hide an overload" {
   })
 }
 
+test "a room with a card for each rack keeps the inventory's order" {
+  names = List.filled_by(150, i => "R{150 - i}")
+  with_inventory(List.filled_by(150, i => numbered_card(i + 1, names[i])), () => {
+    run = run_command("racks.json")
+    expect run.stdout.lines()[1..151].map(line => copy line.words().list()[1]) == names
+    expect run.stdout.count("not sent, because the connection failed: connection refused") == 150
+    expect run.stdout.contains("\n150 racks: 0 over, 0 suspect, 0 ok, 150 incomplete.\n")
+    expect run.exit_code == 3 and run.stderr == ""
+  })
+}
+
+test "no number below the table has a comma" {
+  names = List.filled_by(1000, i => "R{i}")
+  with_inventory([switched_off(1, names.map(name => name[..]))], () => {
+    run = run_command("--recheck 0 racks.json")
+    expect run.stdout.lines()[1002..1004]
+      == ["1000 racks: 0 over, 0 suspect, 0 ok, 1000 incomplete.", "Recheck: 0 of 1000 completed."]
+    expect run.stdout.count("not asked, because the card couldn't be reached") == 999
+    expect run.exit_code == 3
+  })
+}
+
+test "a suspect gives exit code 3, unless a rack is over, and isn't asked for again" {
+  suspect = each("thd", "garbled")
+  (other, exit_code, summary): (Str, Int, Str) = each(
+    ("balanced", 3, "2 racks: 0 over, 1 suspect, 1 ok, 0 incomplete."),
+    ("third", 1, "2 racks: 1 over, 1 suspect, 0 ok, 0 incomplete."),
+  )
+  with_inventory([fake_card("east", [suspect, other])], () => {
+    run = run_command("racks.json")
+    expect run.exit_code == exit_code and run.stdout.contains(summary) and Peers.requests == 2
+  })
+}
+
+test "whatever fails, an overloaded rack is never passed" {
+  with_inventory([fake_card("east", [each("lopsided", "third", "thd", "garbled")])], () => {
+    run = simulate(() => run_command("racks.json"))
+    expect run.exit_code != 0 and not run.stdout.contains("1 ok")
+  })
+}
+
+test "it exits with 4 if the report can't be written" {
+  with_inventory([fake_card("east", ["balanced"])], () => {
+    run = scenarios.start_command("racks.json")
+    run.close_output()
+    expect run.wait_for_exit(1m) == 4 and run.stderr().contains("no report")
+  })
+}
+
+// ## Harmonics
+
 test "harmonics come from a list, a THD or an assumed THD" {
-  east = fake_card("east", ["fifth", "silent", "thd", "garbled", "third"], rating: 30)
+  east = fake_card("east", ["fifth", "no-harmonics", "thd", "garbled", "third"], rating: 30)
   with_inventory([east], () => {
     run = run_command("--assume-thd 50 racks.json")
     expect run.stdout == """
-      RANK  RACK     STATUS     LOAD  RATING  NEUTRAL  WORST  FUNDAMENTAL         L1           L2           L3
-         1  third    OVER     120.0%   30.00    36.00  36.00     0.00@0.0  23.33@0.0  23.33@240.0  23.33@120.0
-         2  garbled  SUSPECT    0.0%   30.00     0.00      ?     0.00@0.0  20.00@0.0  20.00@240.0  20.00@120.0  harmonics can't be read
-         3  thd      SUSPECT    0.0%   30.00     0.00  36.00     0.00@0.0  23.33@0.0  23.33@240.0  23.33@120.0  THD only
-         4  fifth    ok         0.0%   30.00     0.00   0.00     0.00@0.0  23.33@0.0  23.33@240.0  23.33@120.0
-         5  silent   ok         0.0%   30.00     0.00  30.00     0.00@0.0  22.37@0.0  22.37@240.0  22.37@120.0  50.0% THD assumed
+      RANK  RACK          STATUS     LOAD  RATING  NEUTRAL  WORST  FUNDAMENTAL         L1           L2           L3
+         1  third         OVER     120.0%   30.00    36.00  36.00     0.00@0.0  23.33@0.0  23.33@240.0  23.33@120.0
+         2  garbled       SUSPECT    0.0%   30.00     0.00      ?     0.00@0.0  20.00@0.0  20.00@240.0  20.00@120.0  harmonics can't be read
+         3  thd           SUSPECT    0.0%   30.00     0.00  36.00     0.00@0.0  23.33@0.0  23.33@240.0  23.33@120.0  THD only
+         4  fifth         ok         0.0%   30.00     0.00   0.00     0.00@0.0  23.33@0.0  23.33@240.0  23.33@120.0
+         5  no-harmonics  ok         0.0%   30.00     0.00  30.00     0.00@0.0  22.37@0.0  22.37@240.0  22.37@120.0  50.0% THD assumed
 
       5 racks: 1 over, 2 suspect, 2 ok, 0 incomplete.
       Currents are RMS amps, and angles are the fundamental's. WORST is the most that NEUTRAL could be.
@@ -215,7 +274,7 @@ test "a rack's own assumed THD comes before the option's, even if it's 0" {
     ("null", "--assume-thd 0.1 ", "0.06"),
     ("null", "", "0.00"),
   )
-  with_inventory([fake_card("east", ["silent"]).assuming("silent", own)], () => {
+  with_inventory([fake_card("east", ["no-harmonics"]).assuming("no-harmonics", own)], () => {
     expect run_command("{option}racks.json").stdout.lines()[1].words().get(6) == worst
   })
 }
@@ -240,36 +299,7 @@ test "an assumed THD gives a rack that can't be reached no values" {
   })
 }
 
-test "a bad --assume-thd is refused before any card is asked, even if no rack would use it" {
-  percent = each("500.1", "12.34", "-1", "-0.04", "nan", "50%", "1e99")
-  with_inventory([fake_card("east", ["silent"]).assuming("silent", "20")], () => {
-    run = run_command("--assume-thd {percent} racks.json")
-    expect run.stderr.contains("--assume-thd")
-    expect run.exit_code == 2 and run.stdout == "" and Peers.requests == 0
-  })
-}
-
-test "a bad assumed_thd_percent is refused before any card is asked" {
-  percent = each("500.1", "12.34", "-1", "1e99", `"x"`, `"501"`, "true", "[30]")
-  east = fake_card("east", ["thd", "silent"]).assuming("thd", "20").assuming("silent", percent)
-  with_inventory([east], () => {
-    run = run_command(each("", "--assume-thd 30 ") + "racks.json")
-    expect run.stderr.contains("assumed_thd_percent")
-    expect run.exit_code == 2 and run.stdout == "" and Peers.requests == 0
-  })
-}
-
-test "a suspect gives exit code 3, unless a rack is over, and isn't asked for again" {
-  suspect = each("thd", "garbled")
-  (other, exit_code, summary): (Str, Int, Str) = each(
-    ("balanced", 3, "2 racks: 0 over, 1 suspect, 1 ok, 0 incomplete."),
-    ("third", 1, "2 racks: 1 over, 1 suspect, 0 ok, 0 incomplete."),
-  )
-  with_inventory([fake_card("east", [suspect, other])], () => {
-    run = run_command("racks.json")
-    expect run.exit_code == exit_code and run.stdout.contains(summary) and Peers.requests == 2
-  })
-}
+// ## Cards that give no reading
 
 test "a card that's down makes only its own racks incomplete, and the exit code 3" {
   with_inventory([fake_card("east", ["balanced"]), fake_card("west", ["lopsided"])], () => {
@@ -337,37 +367,6 @@ test "each switched-off card is given up on by itself" {
   })
 }
 
-test "a room with a card for each rack keeps the inventory's order" {
-  names = List.filled_by(150, i => "R{150 - i}")
-  with_inventory(List.filled_by(150, i => numbered_card(i + 1, names[i])), () => {
-    run = run_command("racks.json")
-    expect run.stdout.lines()[1..151].map(line => copy line.words().list()[1]) == names
-    expect run.stdout.count("not sent, because the connection failed: connection refused") == 150
-    expect run.stdout.contains("\n150 racks: 0 over, 0 suspect, 0 ok, 150 incomplete.\n")
-    expect run.exit_code == 3 and run.stderr == ""
-  })
-}
-
-test "no number below the table has a comma" {
-  names = List.filled_by(1000, i => "R{i}")
-  with_inventory([switched_off(1, names.map(name => name[..]))], () => {
-    run = run_command("--recheck 0 racks.json")
-    expect run.stdout.lines()[1002..1004]
-      == ["1000 racks: 0 over, 0 suspect, 0 ok, 1000 incomplete.", "Recheck: 0 of 1000 completed."]
-    expect run.stdout.count("not asked, because the card couldn't be reached") == 999
-    expect run.exit_code == 3
-  })
-}
-
-test "a card or a rack that's repeated far down the inventory is refused at once" {
-  (last, message): (CardEntry, Str) =
-    each((numbered_card(1, "R41"), "127.0.0.1"), (numbered_card(41, "R17"), "R17"))
-  with_inventory(List.filled_by(40, i => numbered_card(i + 1, "R{i + 1}")) + [last], () => {
-    run = scenarios.start_command("racks.json")
-    expect run.wait_for_exit(1s) == 2 and run.stdout() == "" and run.stderr().contains(message)
-  })
-}
-
 test "a card that announces a limit of 0 costs no rack its row" {
   cards = [fake_card("closed", ["balanced", "no-l3"]), fake_card("west", ["lopsided"])]
   with_inventory(cards, () => {
@@ -376,78 +375,6 @@ test "a card that announces a limit of 0 costs no rack its row" {
     expect run.stdout.contains("3 racks: 1 over, 0 suspect, 0 ok, 2 incomplete.")
     expect run.exit_code == 1 and run.stderr == "" and Peers.requests == 2
   })
-}
-
-test "whatever fails, an overloaded rack is never passed" {
-  with_inventory([fake_card("east", [each("lopsided", "third", "thd", "garbled")])], () => {
-    run = simulate(() => run_command("racks.json"))
-    expect run.exit_code != 0 and not run.stdout.contains("1 ok")
-  })
-}
-
-test "the longest window and the largest rating are accepted" {
-  east = fake_card("east", ["lopsided"], rating: 1_000_000)
-  with_inventory([CardEntry { ..east, window_seconds: 86_400.0 }], () => {
-    run = scenarios.start_command("racks.json")
-    expect run.wait_for_exit(24h) is none and Peers.requests == 0
-    expect run.wait_for_exit(1h) == 0
-  })
-}
-
-test "it exits with 4 if the report can't be written" {
-  with_inventory([fake_card("east", ["balanced"])], () => {
-    run = scenarios.start_command("racks.json")
-    run.close_output()
-    expect run.wait_for_exit(1m) == 4 and run.stderr().contains("no report")
-  })
-}
-
-test "a bad inventory is refused before any card is asked" {
-  east = fake_card("east", ["balanced"])
-  unrated = RackEntry { name: "balanced", rating: none }
-  misnamed = RackEntry { ..unrated, misnamed_rating: 20 }
-  (cards, message): (List<CardEntry>, Text) = each(
-    ([], "the inventory has no racks"),
-    ([east, fake_card("east", ["lopsided"])], "is listed twice"),
-    ([CardEntry { ..east, request_limit: 0 }], ":1: request_limit must be"),
-    ([CardEntry { ..east, window_seconds: 0.0 }], ":1: window_seconds"),
-    ([CardEntry { ..east, window_seconds: 86_401.0 }], ":1: window_seconds"),
-    ([east, fake_card("west", ["balanced"])], "rack balanced is listed twice"),
-    ([card_at("ftp://127.0.0.1:1", ["balanced"])], "cards[0].url"),
-    ([CardEntry { ..east, racks: [unrated] }], "neutral_rating_amps"),
-    ([CardEntry { ..east, racks: [misnamed] }], "isn't allowed here"),
-  )
-  with_inventory(cards, () => {
-    run = run_command("racks.json")
-    expect run.stderr.contains(message)
-    expect run.exit_code == 2 and run.stdout == "" and Peers.requests == 0
-  })
-}
-
-test "a name that can't be asked for is refused before any card is asked" {
-  name = each("..", "%2e%2e", "..;1", "%00")
-  cards: List<CardEntry> = each(
-    [fake_card("east", [name])],
-    [fake_card("east", ["balanced", name])],
-    [fake_card("east", ["balanced"]), fake_card("west", [name])],
-  )
-  with_inventory(cards, () => {
-    run = run_command("racks.json")
-    expect run.exit_code == 2 and run.stdout == "" and Peers.requests == 0
-    expect run.stderr.contains("name")
-  })
-}
-
-test "an odd name that can be asked for is still polled" {
-  names: List<Str> = ["50%", "a;b", "...", "a%2eb", "%2f", "~~a"]
-  with_inventory([fake_card("east", names)], () => {
-    run = run_command("racks.json")
-    expect run.exit_code == 3 and run.stdout.contains("6 racks") and Peers.requests == 6
-  })
-}
-
-test "the inventory has to be named, and to exist" {
-  with_inventory([], () => { expect run_command(each("", "other.json")).exit_code == 2 })
 }
 
 // ## Rechecks
@@ -538,11 +465,37 @@ test "a recheck of cards that are still switched off only adds its line to the r
   })
 }
 
-test "a bad --recheck is refused before any card is asked" {
-  seconds = each("601", "1.5", "-1", "5s", "x", "99999999999999999999")
-  with_inventory([fake_card("east", ["balanced"])], () => {
-    run = run_command("--recheck {seconds} racks.json")
-    expect run.stderr.contains("--recheck")
+test "whatever fails, a recheck never joins two answers into a complete rack" {
+  with_inventory([fake_card("east", ["no-l3~no-l2"])], () => {
+    run = simulate(() => run_command("--recheck 1 racks.json"))
+    expect run.exit_code != 0 and not run.stdout.contains("0 incomplete")
+  })
+}
+
+// ## Checking the inventory
+
+test "the inventory has to be named, and to exist" {
+  with_inventory([], () => { expect run_command(each("", "other.json")).exit_code == 2 })
+}
+
+test "a bad inventory is refused before any card is asked" {
+  east = fake_card("east", ["balanced"])
+  unrated = RackEntry { name: "balanced", rating: none }
+  misnamed = RackEntry { ..unrated, misnamed_rating: 20 }
+  (cards, message): (List<CardEntry>, Text) = each(
+    ([], "the inventory has no racks"),
+    ([east, fake_card("east", ["lopsided"])], "is listed twice"),
+    ([CardEntry { ..east, request_limit: 0 }], ":1: request_limit must be"),
+    ([CardEntry { ..east, window_seconds: 0.0 }], ":1: window_seconds"),
+    ([CardEntry { ..east, window_seconds: 86_401.0 }], ":1: window_seconds"),
+    ([east, fake_card("west", ["balanced"])], "rack balanced is listed twice"),
+    ([card_at("ftp://127.0.0.1:1", ["balanced"])], "cards[0].url"),
+    ([CardEntry { ..east, racks: [unrated] }], "neutral_rating_amps"),
+    ([CardEntry { ..east, racks: [misnamed] }], "isn't allowed here"),
+  )
+  with_inventory(cards, () => {
+    run = run_command("racks.json")
+    expect run.stderr.contains(message)
     expect run.exit_code == 2 and run.stdout == "" and Peers.requests == 0
   })
 }
@@ -554,9 +507,74 @@ test "a bad inventory is refused without waiting for a recheck" {
   })
 }
 
-test "whatever fails, a recheck never joins two answers into a complete rack" {
-  with_inventory([fake_card("east", ["no-l3~no-l2"])], () => {
-    run = simulate(() => run_command("--recheck 1 racks.json"))
-    expect run.exit_code != 0 and not run.stdout.contains("0 incomplete")
+test "a card or a rack that's repeated far down the inventory is refused at once" {
+  (last, message): (CardEntry, Str) =
+    each((numbered_card(1, "R41"), "127.0.0.1"), (numbered_card(41, "R17"), "R17"))
+  with_inventory(List.filled_by(40, i => numbered_card(i + 1, "R{i + 1}")) + [last], () => {
+    run = scenarios.start_command("racks.json")
+    expect run.wait_for_exit(1s) == 2 and run.stdout() == "" and run.stderr().contains(message)
+  })
+}
+
+test "a bad assumed_thd_percent is refused before any card is asked" {
+  percent = each("500.1", "12.34", "-1", "1e99", `"x"`, `"501"`, "true", "[30]")
+  east = fake_card("east", ["thd", "no-harmonics"])
+    .assuming("thd", "20")
+    .assuming("no-harmonics", percent)
+  with_inventory([east], () => {
+    run = run_command(each("", "--assume-thd 30 ") + "racks.json")
+    expect run.stderr.contains("assumed_thd_percent")
+    expect run.exit_code == 2 and run.stdout == "" and Peers.requests == 0
+  })
+}
+
+test "a name that can't be asked for is refused before any card is asked" {
+  name = each("..", "%2e%2e", "..;1", "%00")
+  cards: List<CardEntry> = each(
+    [fake_card("east", [name])],
+    [fake_card("east", ["balanced", name])],
+    [fake_card("east", ["balanced"]), fake_card("west", [name])],
+  )
+  with_inventory(cards, () => {
+    run = run_command("racks.json")
+    expect run.exit_code == 2 and run.stdout == "" and Peers.requests == 0
+    expect run.stderr.contains("name")
+  })
+}
+
+test "an odd name that can be asked for is still polled" {
+  names: List<Str> = ["50%", "a;b", "...", "a%2eb", "%2f", "~~a"]
+  with_inventory([fake_card("east", names)], () => {
+    run = run_command("racks.json")
+    expect run.exit_code == 3 and run.stdout.contains("6 racks") and Peers.requests == 6
+  })
+}
+
+test "the longest window and the largest rating are accepted" {
+  east = fake_card("east", ["lopsided"], rating: 1_000_000)
+  with_inventory([CardEntry { ..east, window_seconds: 86_400.0 }], () => {
+    run = scenarios.start_command("racks.json")
+    expect run.wait_for_exit(24h) is none and Peers.requests == 0
+    expect run.wait_for_exit(1h) == 0
+  })
+}
+
+// ## Checking the options
+
+test "a bad --assume-thd is refused before any card is asked, even if no rack would use it" {
+  percent = each("500.1", "12.34", "-1", "-0.04", "nan", "50%", "1e99")
+  with_inventory([fake_card("east", ["no-harmonics"]).assuming("no-harmonics", "20")], () => {
+    run = run_command("--assume-thd {percent} racks.json")
+    expect run.stderr.contains("--assume-thd")
+    expect run.exit_code == 2 and run.stdout == "" and Peers.requests == 0
+  })
+}
+
+test "a bad --recheck is refused before any card is asked" {
+  seconds = each("601", "1.5", "-1", "5s", "x", "99999999999999999999")
+  with_inventory([fake_card("east", ["balanced"])], () => {
+    run = run_command("--recheck {seconds} racks.json")
+    expect run.stderr.contains("--recheck")
+    expect run.exit_code == 2 and run.stdout == "" and Peers.requests == 0
   })
 }
