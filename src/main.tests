@@ -85,9 +85,10 @@ with Peers = Cards {}
 // These mirror the inventory's JSON. Their types are loose, so that a test can break its rules.
 data RackEntry {
   name: Text,
-  rating: Int?,
-  misnamed_rating: Int? = none,
+  rating: json.RawJson?,
   assumed_thd: json.RawJson? = none,
+  misnamed_rating: Int? = none,
+  misnamed_thd: Int? = none,
 }
 
 data CardEntry {
@@ -101,15 +102,18 @@ data InventoryFile { cards: List<CardEntry> }
 
 RackEntry is Json {
   rating as "neutral_rating_amps"
-  misnamed_rating as "rating"
   assumed_thd as "assumed_thd_percent"
+  misnamed_rating as "rating"
+  misnamed_thd as "assumed_thd"
 }
 
 CardEntry is Json
 InventoryFile is Json
 
+fn written(value: Str) -> json.RawJson { json.RawJson.read_json(value) else panic("it's JSON") }
+
 fn card_at(url: Str, racks: [Str], rating: Int = 20) -> CardEntry {
-  CardEntry { url, racks: racks.map(name => RackEntry { name, rating }) }
+  CardEntry { url, racks: racks.map(name => RackEntry { name, rating: written("{rating}") }) }
 }
 
 fn fake_card(name: Str, racks: [Str], rating: Int = 20) -> CardEntry {
@@ -127,7 +131,7 @@ fn numbered_card(number: Int, rack: Str) -> CardEntry {
 // Gives the named rack an assumed THD of its own, written just like this.
 fn CardEntry.assuming(take self, name: Str, percent: Str) -> CardEntry {
   edit rack = @racks.first_where(entry => entry.name == name) else panic("the card has that rack")
-  rack.assumed_thd = json.RawJson.read_json(percent) else panic("the THD is written as JSON")
+  rack.assumed_thd = written(percent)
   self
 }
 
@@ -480,18 +484,27 @@ test "the inventory has to be named, and to exist" {
 
 test "a bad inventory is refused before any card is asked" {
   east = fake_card("east", ["balanced"])
+  too_exact = RackEntry { name: "balanced", rating: written("31.999") }
   unrated = RackEntry { name: "balanced", rating: none }
   misnamed = RackEntry { ..unrated, misnamed_rating: 20 }
   (cards, message): (List<CardEntry>, Text) = each(
     ([], "the inventory has no racks"),
+    ([switched_off(1, []), switched_off(2, [])], "the inventory has no racks"),
     ([east, fake_card("east", ["lopsided"])], "is listed twice"),
+    ([switched_off(1, ["A01"]), card_at("HTTP://[::ffff:127.0.0.1]:1/", ["B01"])], "twice"),
     ([CardEntry { ..east, request_limit: 0 }], ":1: request_limit must be"),
     ([CardEntry { ..east, window_seconds: 0.0 }], ":1: window_seconds"),
     ([CardEntry { ..east, window_seconds: 86_401.0 }], ":1: window_seconds"),
     ([east, fake_card("west", ["balanced"])], "rack balanced is listed twice"),
     ([card_at("ftp://127.0.0.1:1", ["balanced"])], "cards[0].url"),
+    ([east, card_at("ftp://127.0.0.1:2", ["B01"])], "cards[1].url"),
+    ([CardEntry { ..east, racks: [too_exact] }], "neutral_rating_amps"),
     ([CardEntry { ..east, racks: [unrated] }], "neutral_rating_amps"),
     ([CardEntry { ..east, racks: [misnamed] }], "isn't allowed here"),
+    (
+      [CardEntry { ..east, racks: [RackEntry { ..east.racks[0], misnamed_thd: 30 }] }],
+      "assumed_thd",
+    ),
   )
   with_inventory(cards, () => {
     run = run_command("racks.json")
@@ -559,6 +572,34 @@ test "the longest window and the largest rating are accepted" {
   })
 }
 
+test "a card may have no racks, and a rack's numbers may be in quotes" {
+  racks = [
+    RackEntry { name: "Row A 1", rating: written("0.01") },
+    RackEntry { name: "A02", rating: written(`"12.5"`), assumed_thd: written("null") },
+    RackEntry { name: "A03", rating: written("1000000"), assumed_thd: written(`"30"`) },
+  ]
+  cards = [
+    CardEntry { url: "http://127.0.0.1:2", request_limit: 5, window_seconds: 86_400.0, racks: [] },
+    CardEntry { url: "http://127.0.0.1:1", request_limit: 5, window_seconds: 0.1, racks },
+  ]
+
+  with_inventory(cards, () => {
+    // The card with no racks isn't waited for.
+    run = scenarios.start_command("racks.json")
+    expect run.wait_for_exit(1s) == 3 and run.stderr() == ""
+    expect run.stdout() == """
+      RANK  RACK     STATUS      LOAD      RATING  NEUTRAL  WORST  FUNDAMENTAL  L1  L2  L3
+         -  Row A 1  INCOMPLETE     -        0.01        -      -            -   -   -   -  not sent, because the connection failed: connection refused
+         -  A02      INCOMPLETE     -       12.50        -      -            -   -   -   -  not asked, because the card couldn't be reached
+         -  A03      INCOMPLETE     -  1000000.00        -      -            -   -   -   -  not asked, because the card couldn't be reached
+
+      3 racks: 0 over, 0 suspect, 0 ok, 3 incomplete.
+      Currents are RMS amps, and angles are the fundamental's. WORST is the most that NEUTRAL could be.
+
+      """
+  })
+}
+
 // ## Checking the options
 
 test "a bad --assume-thd is refused before any card is asked, even if no rack would use it" {
@@ -571,7 +612,7 @@ test "a bad --assume-thd is refused before any card is asked, even if no rack wo
 }
 
 test "a bad --recheck is refused before any card is asked" {
-  seconds = each("601", "1.5", "-1", "5s", "x", "99999999999999999999")
+  seconds = each("601", "1.5", "5.0", "-1", "5s", "x", "99999999999999999999")
   with_inventory([fake_card("east", ["balanced"])], () => {
     run = run_command("--recheck {seconds} racks.json")
     expect run.stderr.contains("--recheck")
