@@ -2,15 +2,13 @@
 # Runs the built program against cards that freeze, are switched off or join their headers, all in
 # one survey on real sockets. While a card is frozen, the kernel queues its requests for it, even
 # those that a proxy has given up on.
-import json
-import os
 import select
 import socket
-import subprocess
 import threading
 import time
 
-PHASES = json.dumps({phase: {"amps": 1, "degrees": 0} for phase in ["L1", "L2", "L3"]})
+from harness import ANY_PHASES, listed_card, listed_rack, rack_asked_for, response, survey
+
 NOT_REACHED = "not asked, because the card couldn't be reached"
 STOPPED = "not asked, because the card stopped answering"
 HUNG_UP = (
@@ -21,21 +19,20 @@ CLOSED = "the card is accepting no requests"
 
 
 class Card:
-    def __init__(self, name, racks, limit=1, header=""):
+    def __init__(self, name, racks, limit=1, headers=()):
         self.racks = [f"{name}-{n}" for n in range(racks)]
         self.limit = limit
-        self.header = header
+        self.headers = headers
         self.read_times = []
         self.socket = socket.socket()
         self.socket.bind(("127.0.0.1", 0))
 
+    def address(self):
+        return self.socket.getsockname()
+
     def listing(self):
-        return {
-            "url": f"http://127.0.0.1:{self.socket.getsockname()[1]}",
-            "request_limit": self.limit,
-            "window_seconds": 1,
-            "racks": [{"name": name, "neutral_rating_amps": 32} for name in self.racks],
-        }
+        racks = [listed_rack(name) for name in self.racks]
+        return listed_card(self.address(), racks, self.limit, window_seconds=1)
 
     def start(self, frozen_seconds=0):
         self.socket.listen()
@@ -44,13 +41,12 @@ class Card:
     def serve(self, frozen_seconds):
         time.sleep(frozen_seconds)
         while True:
-            head = f"HTTP/1.1 200 OK\r\n{self.header}Content-Length: {len(PHASES)}\r\n\r\n"
             with self.read_request() as connection:
-                connection.sendall((head + PHASES).encode())
+                connection.sendall(response(ANY_PHASES, self.headers))
 
     def read_request(self):
         connection, _ = self.socket.accept()
-        assert connection.recv(4096).startswith(b"GET /racks/")
+        assert rack_asked_for(connection.recv(4096)) in self.racks
         self.read_times.append(time.monotonic())
         return connection
 
@@ -72,8 +68,8 @@ class ProxiedCard(Card):
         self.proxy = socket.create_server(("127.0.0.1", 0))
         threading.Thread(target=self.forward, daemon=True).start()
 
-    def listing(self):
-        return {**super().listing(), "url": f"http://127.0.0.1:{self.proxy.getsockname()[1]}"}
+    def address(self):
+        return self.proxy.getsockname()
 
     def forward(self):
         while True:
@@ -82,28 +78,22 @@ class ProxiedCard(Card):
                 upstream.sendall(connection.recv(4096))
                 time.sleep(5)
                 if self.status:
-                    head = f"HTTP/1.1 {self.status} X\r\nContent-Length: 0\r\n\r\n"
-                    connection.sendall(head.encode())
+                    connection.sendall(response(b"", status=self.status))
 
 
 frozen = Card("frozen", racks=3)
 never_wakes = Card("never", racks=3)
 switched_off = Card("off", racks=8)
-closing = Card("closing", racks=4, limit=5, header="X-RateLimit-Limit: 0, 0\r\n")
-pausing = Card("pausing", racks=2, limit=5, header="Retry-After: 1, 3\r\n")
+closing = Card("closing", racks=4, limit=5, headers=["X-RateLimit-Limit: 0, 0"])
+pausing = Card("pausing", racks=2, limit=5, headers=["Retry-After: 1, 3"])
 proxied = [ProxiedCard(status) for status in [504, 502, 503, None]]
 cards = [frozen, never_wakes, switched_off, closing, pausing, *proxied]
-
-with open("inventory.json", "w") as file:
-    json.dump({"cards": [card.listing() for card in cards]}, file)
 
 frozen.start(frozen_seconds=15)
 never_wakes.socket.listen()
 closing.start()
 pausing.start()
-survey = subprocess.run(
-    [os.environ["PROGRAM"], "inventory.json"], capture_output=True, text=True, timeout=90
-)
+report = survey([card.listing() for card in cards], exit_code=3, timeout_seconds=90)
 for card in [never_wakes, *proxied]:
     card.read_all_waiting()
 
@@ -112,9 +102,7 @@ assert requests == [3, 1, 0, 1, 2, 1, 1, 1, 1], requests
 assert min(frozen.gaps()) >= 1 and min(pausing.gaps()) >= 3
 
 # Each rack's reason, or its status if it's complete.
-rows = [line.split(maxsplit=11) for line in survey.stdout.splitlines()[1:-3]]
-said = {row[1]: row[11] if row[2] == "INCOMPLETE" else row[2] for row in rows}
-assert survey.returncode == 3 and len(rows) == sum(len(card.racks) for card in cards), survey
+said = {row.rack: row.note if row.status == "INCOMPLETE" else row.status for row in report.rows}
 assert [[said[name] for name in card.racks] for card in cards] == [
     ["ok"] * 3,
     ["no response in time"] + [STOPPED] * 2,
@@ -125,4 +113,4 @@ assert [[said[name] for name in card.racks] for card in cards] == [
     ["the card answered with status 502"] + [STOPPED] * 2,
     ["the card answered with status 503"] + [STOPPED] * 2,
     [HUNG_UP] + [STOPPED] * 2,
-], survey.stdout
+], said

@@ -3,13 +3,13 @@
 # whole report with a plain model of the rules in README.md. An argument sets the number of racks.
 import asyncio
 import cmath
-import json
 import math
-import os
 import random
-import re
 import sys
 from decimal import ROUND_HALF_UP, Decimal
+
+from harness import PHASE_NAMES, Row, listed_card, listed_rack
+from harness import phases_response, start_card, survey_in_background
 
 RACK_COUNT = int(sys.argv[1]) if len(sys.argv) > 1 else 12_000
 CARD_COUNT = 100
@@ -40,12 +40,12 @@ def random_phase(most_amps, usual_kind):
 def random_rack(name):
     """Returns the rack's entry in the inventory, and its card's answer."""
     most_amps = rng.choice([0.05, 20, 20, 20, 1_000_000])
-    listing = {"name": name, "neutral_rating_amps": rng.choice([16, 30, most_amps])}
+    listing = listed_rack(name, rating=rng.choice([16, 30, most_amps]))
     if rng.random() < 0.3:
         listing["assumed_thd_percent"] = rng.choice([0, 12.5, 500])
 
     kind = rng.choice(["list", "list", "thd", "nothing"])
-    names = [name for name in ["L1", "L2", "L3"] if rng.random() > 0.02]
+    names = [name for name in PHASE_NAMES if rng.random() > 0.02]
     return listing, {name: random_phase(most_amps, kind) for name in names}
 
 
@@ -101,7 +101,7 @@ def modeled_row(listing, phases):
     name, rating = listing["name"], scaled(listing["neutral_rating_amps"])
     assumed = listing.get("assumed_thd_percent", OPTION_THD)
     sources, currents, phase_cells = [], [], []
-    for phase in map(phases.get, ["L1", "L2", "L3"]):
+    for phase in map(phases.get, PHASE_NAMES):
         if phase is None:
             phase_cells.append("missing")
             continue
@@ -151,55 +151,32 @@ def modeled_row(listing, phases):
 
 def check_report(report, racks):
     modeled = [cells for _, cells in sorted((modeled_row(*r) for r in racks), key=lambda r: r[0])]
-    _, *lines, _, summary, _ = report.splitlines()
-    assert len(lines) == len(modeled)
-    for number, (line, expected) in enumerate(zip(lines, modeled), start=1):
-        rank, *cells = re.split(" {2,}", line.strip())
-        cells[6] = cells[6].split("@")[0]  # many_cards.py checks the angle.
-        assert cells == expected, (cells, expected)
-        assert rank == ("-" if cells[1] == "INCOMPLETE" else str(number)), line
+    for number, (row, cells) in enumerate(zip(report.rows, modeled, strict=True), start=1):
+        expected = Row("-" if row.status == "INCOMPLETE" else str(number), *cells)
+        amps, *_ = row.fundamental.split("@")  # many_cards.py checks the angle.
+        assert row._replace(fundamental=amps) == expected, (row, expected)
 
     counts = {status: sum(cells[1] == status for cells in modeled) for status in STATUSES}
     assert all(counts.values()), counts
     in_words = ", ".join(f"{count} {status.lower()}" for status, count in counts.items())
-    assert summary == f"{len(racks)} racks: {in_words}.", summary
+    assert report.summary == f"{len(racks)} racks: {in_words}.", report.summary
 
 
 async def main():
     racks = [random_rack(f"R{n}") for n in range(RACK_COUNT)]
     unasked = {listing["name"]: phases for listing, phases in racks}
 
-    async def serve(reader, writer):
-        request = await reader.readuntil(b"\r\n\r\n")
-        body = json.dumps(unasked.pop(request.split()[1].decode().removeprefix("/racks/")))
-        writer.write(f"HTTP/1.1 200 OK\r\nContent-Length: {len(body)}\r\n\r\n{body}".encode())
-        await writer.drain()
-        writer.close()
-
-    servers = [await asyncio.start_server(serve, "127.0.0.1", 0) for _ in range(CARD_COUNT)]
     per_card = divide_up(RACK_COUNT, CARD_COUNT)
-    cards = [
-        {
-            "url": f"http://127.0.0.1:{server.sockets[0].getsockname()[1]}",
-            "request_limit": 100,
-            "window_seconds": 0.1,
-            "racks": [listing for listing, _ in racks[n * per_card : (n + 1) * per_card]],
-        }
-        for n, server in enumerate(servers)
-    ]
-    with open("inventory.json", "w") as file:
-        json.dump({"cards": cards}, file)
+    cards = []
+    for n in range(CARD_COUNT):
+        address = await start_card(lambda rack: phases_response(unasked.pop(rack)))
+        listings = [listing for listing, _ in racks[n * per_card : (n + 1) * per_card]]
+        cards.append(listed_card(address, listings, limit=100, window_seconds=0.1))
 
-    command = [os.environ["PROGRAM"], "--assume-thd", str(OPTION_THD), "inventory.json"]
-    survey = await asyncio.create_subprocess_exec(*command, stdout=asyncio.subprocess.PIPE)
-    try:
-        report, _ = await asyncio.wait_for(survey.communicate(), 120)
-    finally:
-        if survey.returncode is None:
-            survey.kill()
-
-    assert survey.returncode == 1, survey.returncode
-    check_report(report.decode(), racks)
+    report = await survey_in_background(
+        cards, "--assume-thd", str(OPTION_THD), exit_code=1, timeout_seconds=120
+    )
+    check_report(report, racks)
 
 
 asyncio.run(main())

@@ -2,30 +2,27 @@
 # Runs the built program against answers of the largest size and one byte more, in each way that HTTP
 # can mark a body's end. A row has to say which were too large, and which really broke off.
 import http.server
-import json
-import os
-import subprocess
 import threading
 
+from harness import ANY_PHASES, listed_card, listed_rack, response, survey
+
 LARGEST = 16 * 1024 * 1024
-PHASES = json.dumps({phase: {"amps": 1, "degrees": 0} for phase in ["L1", "L2", "L3"]}).encode()
 
 
-def response(framing, size):
-    body = PHASES.ljust(size)
-    return b"HTTP/1.1 200 OK\r\n" + {
-        "length": b"Content-Length: %d\r\n\r\n%s" % (size, body),
-        "chunks": b"Transfer-Encoding: chunked\r\n\r\n%x\r\n%s\r\n0\r\n\r\n" % (size, body),
-        "close": b"\r\n" + body,
-    }[framing]
+def framed(framing, size):
+    body = ANY_PHASES.ljust(size)
+    if framing == "chunks":
+        chunks = b"%x\r\n%s\r\n0\r\n\r\n" % (size, body)
+        return response(chunks, ["Transfer-Encoding: chunked"], has_length=False)
+    return response(body, has_length=framing == "length")
 
 
 # Each rack's response, the end of its row, and how often it's asked for.
 racks = {}
 for framing in ["length", "chunks", "close"]:
-    largest = response(framing, LARGEST)
+    largest = framed(framing, LARGEST)
     racks[f"{framing}-largest"] = (largest, "0.0% THD assumed", 1)
-    racks[f"{framing}-over"] = (response(framing, LARGEST + 1), "the card's answer is too large", 3)
+    racks[f"{framing}-over"] = (framed(framing, LARGEST + 1), "the card's answer is too large", 3)
     if framing != "close":
         racks[f"{framing}-cut"] = (largest[:-100], "the card's answer broke off", 3)
 
@@ -44,19 +41,8 @@ class Card(http.server.BaseHTTPRequestHandler):
 
 server = http.server.HTTPServer(("127.0.0.1", 0), Card)
 threading.Thread(target=server.serve_forever, daemon=True).start()
-card = {
-    "url": f"http://127.0.0.1:{server.server_port}",
-    "request_limit": 100,
-    "window_seconds": 0.1,
-    "racks": [{"name": name, "neutral_rating_amps": 32} for name in racks],
-}
-with open("inventory.json", "w") as file:
-    json.dump({"cards": [card]}, file)
-
-survey = subprocess.run(
-    [os.environ["PROGRAM"], "inventory.json"], capture_output=True, text=True, timeout=90
-)
-rows = [line.split(maxsplit=11) for line in survey.stdout.splitlines()[1:-3]]
-assert survey.returncode == 3 and len(rows) == len(racks), survey
-for _, name, *_, words in rows:
-    assert (words, asked_for.count(name)) == racks[name][1:], (name, words, asked_for.count(name))
+listed = [listed_rack(name) for name in racks]
+card = listed_card(server.server_address, listed, limit=100, window_seconds=0.1)
+for row in survey([card], exit_code=3, timeout_seconds=90).rows:
+    requests = asked_for.count(row.rack)
+    assert (row.note, requests) == racks[row.rack][1:], (row, requests)

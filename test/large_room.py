@@ -2,14 +2,14 @@
 # Checks that the built program's work grows in proportion to the room, whatever its shape. It
 # compares CPU times, which depend far less on the machine's load than elapsed times do. An argument
 # sets the larger number of racks.
-import json
 import os
 import resource
 import selectors
 import socket
-import subprocess
 import sys
 import threading
+
+from harness import ANY_PHASES, listed_card, listed_rack, response, survey
 
 LARGE = int(sys.argv[1]) if len(sys.argv) > 1 else 12_000
 GROWTH = 8
@@ -17,7 +17,9 @@ GROWTH = 8
 # Work that grew with the square of the room would take 64 times as long.
 MOST_SLOWDOWN = 3 * GROWTH
 
-PHASES = json.dumps({phase: {"amps": 1, "degrees": 0} for phase in ["L1", "L2", "L3"]})
+# How a survey ends: its exit code, and the end of every row.
+REFUSED = (3, "connection refused")
+READ = (0, "THD assumed")
 
 
 def loopback(number):
@@ -25,12 +27,8 @@ def loopback(number):
 
 
 def card(address, racks):
-    return {
-        "url": f"http://{address}",
-        "request_limit": 1_000_000,
-        "window_seconds": 0.1,
-        "racks": [{"name": f"R{n}", "neutral_rating_amps": 30} for n in racks],
-    }
+    listed = [listed_rack(f"R{n}", rating=30) for n in racks]
+    return listed_card(address, listed, limit=1_000_000, window_seconds=0.1)
 
 
 def children_cpu_seconds():
@@ -38,33 +36,30 @@ def children_cpu_seconds():
     return usage.ru_utime + usage.ru_stime
 
 
-def cpu_seconds(cards, options, row_text):
-    with open("inventory.json", "w") as file:
-        json.dump({"cards": cards}, file)
-
+def cpu_seconds(cards, options, ending):
+    exit_code, note = ending
     before = children_cpu_seconds()
-    command = [os.environ["PROGRAM"], *options, "inventory.json"]
-    survey = subprocess.run(command, capture_output=True, text=True, timeout=120)
-    assert survey.stdout.count(row_text) == sum(len(card["racks"]) for card in cards), survey.stderr
+    report = survey(cards, *options, exit_code=exit_code, timeout_seconds=120)
+    assert all(row.note.endswith(note) for row in report.rows), report.summary
     return children_cpu_seconds() - before
 
 
-def grows_in_proportion(name, room, row_text, options=()):
-    small, large = (cpu_seconds(room(n), options, row_text) for n in [LARGE // GROWTH, LARGE])
+def grows_in_proportion(name, room, ending, options=()):
+    small, large = (cpu_seconds(room(n), options, ending) for n in [LARGE // GROWTH, LARGE])
     print(f"{name}: {small:.2f} s, and {large:.2f} s for {GROWTH} times as many")
     return large <= small * MOST_SLOWDOWN
 
 
 def refusing_cards(count):
-    return [card(f"{loopback(n)}:1", [n]) for n in range(count)]
+    return [card((loopback(n), 1), [n]) for n in range(count)]
 
 
 def answering_cards(count):
-    return [card(f"{loopback(n)}:{port}", [n]) for n in range(count)]
+    return [card((loopback(n), port), [n]) for n in range(count)]
 
 
 def one_answering_card(count):
-    return [card(f"{loopback(0)}:{port}", range(count))]
+    return [card((loopback(0), port), range(count))]
 
 
 def serve():
@@ -72,8 +67,7 @@ def serve():
         for key, _ in listeners.select():
             with key.fileobj.accept()[0] as connection:
                 connection.recv(4096)
-                head = f"HTTP/1.1 200 OK\r\nContent-Length: {len(PHASES)}\r\n\r\n"
-                connection.sendall((head + PHASES).encode())
+                connection.sendall(response(ANY_PHASES))
 
 
 # Each card listens at a loopback address of its own, and all at one port.
@@ -93,9 +87,9 @@ except (OSError, ValueError) as error:
 
 threading.Thread(target=serve, daemon=True).start()
 results = [
-    grows_in_proportion("refusing cards", refusing_cards, "connection refused"),
-    grows_in_proportion("rechecked cards", refusing_cards, "connection refused", ["--recheck", "0"]),
-    grows_in_proportion("answering cards", answering_cards, "THD assumed"),
-    grows_in_proportion("racks on one card", one_answering_card, "THD assumed"),
+    grows_in_proportion("refusing cards", refusing_cards, REFUSED),
+    grows_in_proportion("rechecked cards", refusing_cards, REFUSED, ["--recheck", "0"]),
+    grows_in_proportion("answering cards", answering_cards, READ),
+    grows_in_proportion("racks on one card", one_answering_card, READ),
 ]
 assert all(results)

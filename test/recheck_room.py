@@ -3,12 +3,13 @@
 # restarting. Its report has to match a plain survey of cards that give the final answers at once.
 # An argument sets the number of racks.
 import asyncio
-import json
-import os
 import random
 import socket
 import sys
 import time
+
+from harness import PHASE_NAMES, listed_card, listed_rack
+from harness import phases_response, start_card, survey_in_background
 
 RACK_COUNT = int(sys.argv[1]) if len(sys.argv) > 1 else 5_000
 CARD_COUNT = 50
@@ -19,7 +20,7 @@ rng = random.Random(1)
 def random_phases(chance_of_each):
     return {
         phase: {"amps": rng.randint(0, 40), "degrees": rng.randint(0, 359), "thd_percent": 10}
-        for phase in ["L1", "L2", "L3"]
+        for phase in PHASE_NAMES
         if rng.random() < chance_of_each
     }
 
@@ -43,38 +44,23 @@ class Card:
         self.socket.bind(("127.0.0.1", 0))
 
     def listing(self):
-        return {
-            "url": f"http://127.0.0.1:{self.socket.getsockname()[1]}",
-            "request_limit": self.limit,
-            "window_seconds": self.window,
-            "racks": [{"name": name, "neutral_rating_amps": 32} for name in self.racks],
-        }
+        racks = [listed_rack(name) for name in self.racks]
+        return listed_card(self.socket.getsockname(), racks, self.limit, self.window)
 
     async def start(self):
-        self.server = await asyncio.start_server(self.serve, sock=self.socket)
+        await start_card(self.respond, self.socket)
 
-    async def serve(self, reader, writer):
-        request = await reader.readuntil(b"\r\n\r\n")
-        rack = self.racks[request.split()[1].decode().removeprefix("/racks/")]
+    def respond(self, name):
+        rack = self.racks[name]
         rack.asked_at.append(time.monotonic())
         self.was_asked.set()
-        body = json.dumps(rack.answers[len(rack.asked_at) - 1])
-        writer.write(f"HTTP/1.1 200 OK\r\nContent-Length: {len(body)}\r\n\r\n{body}".encode())
-        await writer.drain()
-        writer.close()
+        return phases_response(rack.answers[len(rack.asked_at) - 1])
 
 
-async def survey(*options):
-    command = [os.environ["PROGRAM"], *options, "inventory.json"]
-    process = await asyncio.create_subprocess_exec(*command, stdout=asyncio.subprocess.PIPE)
-    try:
-        report, _ = await asyncio.wait_for(process.communicate(), 120)
-    finally:
-        if process.returncode is None:
-            process.kill()
-
-    assert process.returncode == 1, process.returncode
-    return report.decode().splitlines()
+async def report_lines(cards, *options):
+    listed = [card.listing() for card in cards]
+    report = await survey_in_background(listed, *options, exit_code=1, timeout_seconds=120)
+    return report.lines
 
 
 def check_requests(cards):
@@ -97,11 +83,9 @@ async def main():
         Card(f"R{n}", RACK_COUNT // CARD_COUNT, is_restarting=n % 5 == 0) for n in range(CARD_COUNT)
     ]
     racks = [rack for card in cards for rack in card.racks.values()]
-    with open("inventory.json", "w") as file:
-        json.dump({"cards": [card.listing() for card in cards]}, file)
 
     await asyncio.gather(*(card.start() for card in cards if not card.is_restarting))
-    running = asyncio.create_task(survey("--recheck", str(WAIT_SECONDS)))
+    running = asyncio.create_task(report_lines(cards, "--recheck", str(WAIT_SECONDS)))
     await asyncio.wait_for(slow.was_asked.wait(), 60)
     await asyncio.gather(*(card.start() for card in cards if card.is_restarting))
     report = await running
@@ -109,7 +93,7 @@ async def main():
 
     for rack in racks:
         rack.answers, rack.asked_at = [rack.final], []
-    *table_and_summary, legend = await survey()
+    *table_and_summary, legend = await report_lines(cards)
 
     completed = [len(rack.final) == 3 for rack in racks if rack.is_rechecked]
     line = f"Recheck: {sum(completed)} of {len(completed)} completed."
