@@ -153,7 +153,7 @@ def check_report(report, racks):
     modeled = [cells for _, cells in sorted((modeled_row(*r) for r in racks), key=lambda r: r[0])]
     for number, (row, cells) in enumerate(zip(report.rows, modeled, strict=True), start=1):
         expected = Row("-" if row.status == "INCOMPLETE" else str(number), *cells)
-        amps, *_ = row.fundamental.split("@")  # many_cards.py checks the angle.
+        amps, *_ = row.fundamental.split("@")  # request_limits_and_sums.py checks the angle.
         assert row._replace(fundamental=amps) == expected, (row, expected)
 
     counts = {status: sum(cells[1] == status for cells in modeled) for status in STATUSES}
