@@ -1,4 +1,6 @@
 // A phase's harmonics, and what they add to the neutral.
+part proofs/harmonics
+
 import ./phasor { Amps, MeasuredAmps, Sinusoid, Sum, SumAmps }
 import ./rss { RmsAmps }
 
@@ -85,31 +87,36 @@ pub fn Phase.rms_amps(self, assumed: Thd) -> RmsAmps {
 }
 
 // Only currents of one frequency can cancel, so each order is added up by itself.
-fn order_sums(a: Spectrum, b: Spectrum, c: Spectrum) -> List<Amps> {
-  claim rss.is_bounded_by(result, magnitudes(a), magnitudes(b), magnitudes(c))
+fn order_sums(list1: Spectrum, list2: Spectrum, list3: Spectrum) -> List<Amps> {
+  claim rss.is_bounded_by(result, magnitudes(list1), magnitudes(list2), magnitudes(list3))
 
-  List.filled_by(order_count, i => phasor.sum(harmonic(a, i), harmonic(b, i), harmonic(c, i)).amps)
+  List.filled_by(
+    order_count,
+    i => phasor.sum(harmonic(list1, i), harmonic(list2, i), harmonic(list3, i)).amps,
+  )
 }
 
 // The neutral current when all three phases have lists. It's no more than if they were all in step.
-fn listed_amps(fundamental: SumAmps, a: Spectrum, b: Spectrum, c: Spectrum) -> Amps {
+fn listed_amps(fundamental: SumAmps, list1: Spectrum, list2: Spectrum, list3: Spectrum) -> Amps {
   claim fundamental <= result
   claim every limit: Amps {
-    if rss.is_within([fundamental, rss_of(a) + rss_of(b) + rss_of(c)], limit) { result <= limit }
+    if rss.is_within([fundamental, rss_of(list1) + rss_of(list2) + rss_of(list3)], limit) {
+      result <= limit
+    }
   }
 
-  sums = order_sums(a, b, c)
+  sums = order_sums(list1, list2, list3)
   proof rss.triangle_inequality(
     sums,
-    magnitudes(a),
-    magnitudes(b),
-    magnitudes(c),
-    rss_of(a),
-    rss_of(b),
-    rss_of(c),
+    magnitudes(list1),
+    magnitudes(list2),
+    magnitudes(list3),
+    rss_of(list1),
+    rss_of(list2),
+    rss_of(list3),
   )
   prove rss.squares([fundamental] + sums)
-    <= rss.squares([fundamental, rss_of(a) + rss_of(b) + rss_of(c)])
+    <= rss.squares([fundamental, rss_of(list1) + rss_of(list2) + rss_of(list3)])
   rss.of([fundamental] + sums)
 }
 
@@ -133,10 +140,10 @@ pub fn neutral(l1: Phase, l2: Phase, l3: Phase, assumed: Thd) -> Neutral {
     == (l1.harmonics is :unreadable or l2.harmonics is :unreadable or l3.harmonics is :unreadable)
 
   // Only three lists show what really flows, and they show all of it only if none is short.
-  claim if l1.harmonics is :listed(a, _)
-      and l2.harmonics is :listed(b, _)
-      and l3.harmonics is :listed(c, _) {
-    result.amps == listed_amps(result.fundamental.amps, a, b, c)
+  claim if l1.harmonics is :listed(list1, _)
+      and l2.harmonics is :listed(list2, _)
+      and l3.harmonics is :listed(list3, _) {
+    result.amps == listed_amps(result.fundamental.amps, list1, list2, list3)
   } else {
     result.amps == result.fundamental.amps
   }
@@ -155,15 +162,15 @@ pub fn neutral(l1: Phase, l2: Phase, l3: Phase, assumed: Thd) -> Neutral {
   proof in_step_is_within_phases(l1, l2, l3, assumed, fundamental.amps)
 
   var amps: Amps = fundamental.amps
-  if l1.harmonics is :listed(a, _)
-      and l2.harmonics is :listed(b, _)
-      and l3.harmonics is :listed(c, _) {
-    amps = listed_amps(fundamental.amps, a, b, c)
+  if l1.harmonics is :listed(list1, _)
+      and l2.harmonics is :listed(list2, _)
+      and l3.harmonics is :listed(list3, _) {
+    amps = listed_amps(fundamental.amps, list1, list2, list3)
     is_any_short = l1.has_short_list() or l2.has_short_list() or l3.has_short_list()
     if not is_any_short { return Neutral { fundamental, amps, worst: amps } }
 
     // A short list's THD is more than its RSS, so the worst below is no less than `amps`.
-    spec listed = rss_of(a) + rss_of(b) + rss_of(c)
+    spec listed = rss_of(list1) + rss_of(list2) + rss_of(list3)
     spec total = in_step_amps(l1, l2, l3, assumed) else 0
     prove 0 <= listed <= total
     prove listed.units * listed.units <= total.units * total.units
@@ -172,152 +179,4 @@ pub fn neutral(l1: Phase, l2: Phase, l3: Phase, assumed: Thd) -> Neutral {
 
   worst = in_step_amps(l1, l2, l3, assumed).map(in_step => rss.of([fundamental.amps, in_step]))
   Neutral { fundamental, amps, worst }
-}
-
-proof fn in_step_is_within_phases(
-  l1: Phase,
-  l2: Phase,
-  l3: Phase,
-  assumed: Thd,
-  fundamental: Amps,
-) {
-  require 0 <= fundamental <= l1.fundamental.amps + l2.fundamental.amps + l3.fundamental.amps
-  claim rss.is_within(
-    [fundamental, in_step_amps(l1, l2, l3, assumed) else 0],
-    l1.rms_amps(assumed) + l2.rms_amps(assumed) + l3.rms_amps(assumed),
-  )
-
-  rss.triangle_inequality(
-    [fundamental, in_step_amps(l1, l2, l3, assumed) else 0],
-    [l1.fundamental.amps, l1.harmonic_amps(assumed) else 0],
-    [l2.fundamental.amps, l2.harmonic_amps(assumed) else 0],
-    [l3.fundamental.amps, l3.harmonic_amps(assumed) else 0],
-    l1.rms_amps(assumed),
-    l2.rms_amps(assumed),
-    l3.rms_amps(assumed),
-  )
-}
-
-// Whether a phase that's reported like this could really carry these harmonics.
-spec fn Phase.allows(self, actual: Spectrum, assumed: Thd) -> Bool {
-  match @harmonics {
-    :listed(spectrum, beside) => identical(actual, spectrum)
-      or (not @is_listed_in_full()
-        and beside is some(thd)
-        and has_thd_within(actual, @fundamental.amps, thd))
-    :thd(thd) => has_thd_within(actual, @fundamental.amps, thd)
-    :not_given => has_thd_within(actual, @fundamental.amps, assumed)
-    :unreadable => true
-  }
-}
-
-// Nothing is rounded here. Both sides are squared.
-spec fn has_thd_within(actual: Spectrum, fundamental: Amps, thd: Thd) -> Bool {
-  rss.squares(magnitudes(actual)) * 1000 * 1000
-    <= (fundamental.units * thd.units) * (fundamental.units * thd.units)
-}
-
-proof fn harmonic_amps_cover(phase: Phase, actual: Spectrum, assumed: Thd) {
-  require phase.allows(actual, assumed)
-  claim if phase.harmonic_amps(assumed) is some(amps) { rss_of(actual) <= amps }
-
-  if phase.harmonics is :thd(thd) | :listed(_, some(thd))
-      and has_thd_within(actual, phase.fundamental.amps, thd) {
-    share_covers(actual, phase.fundamental.amps, thd)
-  }
-
-  // An assumed THD is covered in the same way.
-  if phase.harmonics is :not_given { share_covers(actual, phase.fundamental.amps, assumed) }
-}
-
-proof fn share_covers(actual: Spectrum, fundamental: MeasuredAmps, thd: Thd) {
-  require has_thd_within(actual, fundamental, thd)
-  claim rss_of(actual) <= share_of(fundamental, thd)
-
-  exact = fundamental.units * thd.units
-  rounded = share_of(fundamental, thd).units * 1000
-  prove 0 <= exact <= rounded
-  prove rss.is_within(magnitudes(actual), share_of(fundamental, thd))
-}
-
-// Whatever orders and angles lie behind the THDs, a card that listed them couldn't show a neutral
-// above the worst.
-pub proof fn nothing_is_worse_than_the_worst(
-  l1: Phase,
-  l2: Phase,
-  l3: Phase,
-  assumed: Thd,
-  a: Spectrum,
-  b: Spectrum,
-  c: Spectrum,
-) {
-  require l1.allows(a, assumed), l2.allows(b, assumed), l3.allows(c, assumed)
-  claim if neutral(l1, l2, l3, assumed) returns reported and reported.worst is some(worst) {
-    listed_amps(reported.fundamental.amps, a, b, c) <= worst
-  }
-
-  harmonic_amps_cover(l1, a, assumed)
-  harmonic_amps_cover(l2, b, assumed)
-  harmonic_amps_cover(l3, c, assumed)
-  if in_step_amps(l1, l2, l3, assumed) is some(in_step) {
-    total = rss_of(a) + rss_of(b) + rss_of(c)
-    prove 0 <= total <= in_step
-    prove total.units * total.units <= in_step.units * in_step.units
-    prove every fundamental: Amps {
-      rss.squares([fundamental, total]) <= rss.squares([fundamental, in_step])
-    }
-  }
-}
-
-// Whether this is `plain`, or `plain` with a THD beside its list.
-spec fn Phase.at_most_adds_thd_to(self, plain: Phase) -> Bool {
-  identical(@fundamental, plain.fundamental)
-    and if plain.harmonics is :listed(spectrum, none) {
-      @harmonics is :listed(own, _) and identical(own, spectrum)
-    } else {
-      identical(@harmonics, plain.harmonics)
-    }
-}
-
-// A THD beside a list, on any of the phases, leaves the neutral as it is and never lowers the
-// worst.
-pub proof fn a_thd_lowers_nothing(
-  l1: Phase,
-  l2: Phase,
-  l3: Phase,
-  a: Phase,
-  b: Phase,
-  c: Phase,
-  assumed: Thd,
-) {
-  require l1.at_most_adds_thd_to(a), l2.at_most_adds_thd_to(b), l3.at_most_adds_thd_to(c)
-  claim if neutral(l1, l2, l3, assumed) returns beside and neutral(a, b, c, assumed) returns plain {
-    beside.amps == plain.amps
-      and (beside.worst is none) == (plain.worst is none)
-      and (beside.worst else 0) >= (plain.worst else 0)
-  }
-
-  prove if l1.is_listed_in_full() { a.is_listed_in_full() }
-  prove if l2.is_listed_in_full() { b.is_listed_in_full() }
-  prove if l3.is_listed_in_full() { c.is_listed_in_full() }
-
-  without = in_step_amps(a, b, c, assumed) else 0
-  total = in_step_amps(l1, l2, l3, assumed) else 0
-  prove 0 <= without <= total
-  prove without.units * without.units <= total.units * total.units
-  if neutral(l1, l2, l3, assumed) returns beside
-      and neutral(a, b, c, assumed) returns plain
-      and beside.worst is some(worst)
-      and plain.worst is some(plain_worst) {
-    fundamental = plain.fundamental.amps
-    prove beside.fundamental.amps == fundamental and beside.amps == plain.amps
-    prove rss.squares([fundamental, without]) <= rss.squares([fundamental, total])
-    if a.is_listed_in_full() and b.is_listed_in_full() and c.is_listed_in_full() {
-      prove plain_worst == plain.amps <= worst
-    } else {
-      prove rss.is_within([fundamental, total], worst)
-      prove rss.is_within([fundamental, without], worst)
-      prove plain_worst <= worst
-    }
-  }
 }
