@@ -17,7 +17,7 @@ None.
 7. Giving up on a card changes no other card's rows, and loses no reading already taken. Each rack
    that was never asked is listed once, as incomplete.
 8. A rack is never `ok` if the harmonics given or assumed could put its neutral over its rating, or
-   are unreadable. A list that's within 0.20 A of the THD beside it is taken to be whole.
+   are unreadable. A list that's within 0.20 A of the THD beside it is taken to be full.
 9. Harmonics never make NEUTRAL less than FUNDAMENTAL, or a complete rack incomplete.
 10. A recheck never changes a complete rack's reading, and never loses a phase from a row.
 11. A row's phases all come from one answer of its card.

@@ -17,7 +17,7 @@ pub type Order = Int where lowest_order <= it <= highest_order
 // An order that's left out is 0 A.
 pub type Spectrum = Map<Order, Sinusoid>
 
-// A list may fall this far below the current of the THD beside it, and still count as whole.
+// A list is short if it falls more than this below the current of its THD, and full otherwise.
 const list_tolerance: Amps = 0.2
 
 // What a card says of a phase's harmonics.
@@ -56,6 +56,8 @@ pub fn Phase.has_short_list(self) -> Bool {
   @harmonics is :listed(spectrum, some(thd))
     and share_of(@fundamental.amps, thd) > rss_of(spectrum) + list_tolerance
 }
+
+fn Phase.has_full_list(self) -> Bool { @harmonics is :listed(_, _) and not @has_short_list() }
 
 // Returns none if the harmonics are unreadable.
 fn Phase.harmonic_amps(self, assumed: Thd) -> Amps? {
@@ -120,6 +122,14 @@ fn listed_amps(fundamental: SumAmps, list1: Spectrum, list2: Spectrum, list3: Sp
   rss.of([fundamental] + sums)
 }
 
+// Harmonics are only known to reach the neutral if all three phases list them, short or not.
+fn known_amps(fundamental: SumAmps, l1: Phase, l2: Phase, l3: Phase) -> Amps {
+  :listed(list1, _) = l1.harmonics else return fundamental
+  :listed(list2, _) = l2.harmonics else return fundamental
+  :listed(list3, _) = l3.harmonics else return fundamental
+  listed_amps(fundamental, list1, list2, list3)
+}
+
 // With no angles to go by, the three phases' harmonics may all be in step.
 fn in_step_amps(l1: Phase, l2: Phase, l3: Phase, assumed: Thd) -> Amps? {
   (try l1.harmonic_amps(assumed))
@@ -127,6 +137,7 @@ fn in_step_amps(l1: Phase, l2: Phase, l3: Phase, assumed: Thd) -> Amps? {
     + (try l3.harmonic_amps(assumed))
 }
 
+// This is kept apart from `has_full_list`, so that one slip can't change both.
 spec fn Phase.is_listed_in_full(self) -> Bool {
   @harmonics is :listed(spectrum, beside)
     and if beside is some(thd) { share_of(@fundamental.amps, thd) - rss_of(spectrum) <= 0.2 }
@@ -139,7 +150,7 @@ pub fn neutral(l1: Phase, l2: Phase, l3: Phase, assumed: Thd) -> Neutral {
   claim (result.worst is none)
     == (l1.harmonics is :unreadable or l2.harmonics is :unreadable or l3.harmonics is :unreadable)
 
-  // Only three lists show what really flows, and they show all of it only if none is short.
+  // Only three lists show what really flows, and they show all of it only if all are full.
   claim if l1.harmonics is :listed(list1, _)
       and l2.harmonics is :listed(list2, _)
       and l3.harmonics is :listed(list3, _) {
@@ -159,24 +170,14 @@ pub fn neutral(l1: Phase, l2: Phase, l3: Phase, assumed: Thd) -> Neutral {
   }
 
   fundamental = phasor.sum(l1.fundamental, l2.fundamental, l3.fundamental)
-  proof in_step_is_within_phases(l1, l2, l3, assumed, fundamental.amps)
-
-  var amps: Amps = fundamental.amps
-  if l1.harmonics is :listed(list1, _)
-      and l2.harmonics is :listed(list2, _)
-      and l3.harmonics is :listed(list3, _) {
-    amps = listed_amps(fundamental.amps, list1, list2, list3)
-    is_any_short = l1.has_short_list() or l2.has_short_list() or l3.has_short_list()
-    if not is_any_short { return Neutral { fundamental, amps, worst: amps } }
-
-    // A short list's THD is more than its RSS, so the worst below is no less than `amps`.
-    spec listed = rss_of(list1) + rss_of(list2) + rss_of(list3)
-    spec total = in_step_amps(l1, l2, l3, assumed) else 0
-    prove 0 <= listed <= total
-    prove listed.units * listed.units <= total.units * total.units
-    prove rss.squares([fundamental.amps, listed]) <= rss.squares([fundamental.amps, total])
+  amps = known_amps(fundamental.amps, l1, l2, l3)
+  worst = if l1.has_full_list() and l2.has_full_list() and l3.has_full_list() {
+    some(amps)
+  } else {
+    in_step_amps(l1, l2, l3, assumed).map(in_step => rss.of([fundamental.amps, in_step]))
   }
 
-  worst = in_step_amps(l1, l2, l3, assumed).map(in_step => rss.of([fundamental.amps, in_step]))
+  proof in_step_is_within_phases(l1, l2, l3, assumed, fundamental.amps)
+  proof lists_are_within_in_step(l1, l2, l3, assumed, fundamental.amps)
   Neutral { fundamental, amps, worst }
 }

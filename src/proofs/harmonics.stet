@@ -27,6 +27,30 @@ proof fn in_step_is_within_phases(
   )
 }
 
+// A short list's THD is more than its RSS, so it can't take the worst below the lists' own current.
+proof fn lists_are_within_in_step(
+  l1: Phase,
+  l2: Phase,
+  l3: Phase,
+  assumed: Thd,
+  fundamental: Amps,
+) {
+  claim if l1.harmonics is :listed(list1, _)
+      and l2.harmonics is :listed(list2, _)
+      and l3.harmonics is :listed(list3, _) {
+    rss.squares([fundamental, rss_of(list1) + rss_of(list2) + rss_of(list3)])
+      <= rss.squares([fundamental, in_step_amps(l1, l2, l3, assumed) else 0])
+  }
+
+  :listed(list1, _) = l1.harmonics else return
+  :listed(list2, _) = l2.harmonics else return
+  :listed(list3, _) = l3.harmonics else return
+  listed = rss_of(list1) + rss_of(list2) + rss_of(list3)
+  in_step = in_step_amps(l1, l2, l3, assumed) else 0
+  prove 0 <= listed <= in_step
+  prove listed.units * listed.units <= in_step.units * in_step.units
+}
+
 // ## Nothing is worse than the worst
 
 // Whether a phase that's reported like this could really carry these harmonics.
