@@ -12,10 +12,11 @@ import ./inventory
 import ./poll
 import ./ranking { Finding }
 import ./report
+import ./round
 
 // Every request goes through the function that waits for the card's limiter.
 claim never uses web.Http.send except [card.ask]
-claim never uses card.ask except [poll.ask_in_turn]
+claim never uses card.ask except [round.ask_in_turn]
 
 // Nothing else uses the network.
 claim never uses network except [card.ask]
@@ -75,7 +76,7 @@ spec fn assumes(findings: [Finding], default_thd: Thd) -> Bool {
   }
 }
 
-fn ranked_findings(polled: [poll.Polled], default_thd: Thd) -> List<Finding> {
+fn ranked_findings(polled: [round.Polled], default_thd: Thd) -> List<Finding> {
   claim is_permutation(result.map(finding => finding.rack), polled.map(entry => entry.rack))
   claim ranking.is_ranked(result)
   claim assumes(result, default_thd)

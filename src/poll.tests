@@ -8,7 +8,10 @@ import system
 import test_peers { Step, with_peers }
 import time
 import web
+import ./card { Answer }
 import ./harmonics { Phase }
+import ./inventory { Rack }
+import ./limiter
 import ./phasor { Sinusoid }
 import ./reading { Reading }
 

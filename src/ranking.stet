@@ -3,8 +3,8 @@ import ./card { Answer, has_every_phase }
 import ./harmonics { Neutral, Thd }
 import ./inventory { Rack }
 import ./phasor { Amps }
-import ./poll { Polled }
 import ./reading { Reading }
+import ./round { Polled }
 
 // The cases are in the order of their rank.
 pub type Status = over | suspect | ok | incomplete

@@ -2,9 +2,9 @@
 import unicode
 import ./harmonics { Neutral, Phase, Thd }
 import ./phasor { Amps, Degrees }
-import ./poll { Recheck }
 import ./ranking { Finding, Status }
 import ./reading { Reading }
+import ./recheck { Recheck }
 
 type Tenths = Decimal(1)
 

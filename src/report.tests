@@ -2,7 +2,7 @@ import ./card { Answer }
 import ./harmonics { Harmonics }
 import ./inventory { Rack, RackName }
 import ./phasor { MeasuredAmps, Sinusoid }
-import ./poll { Polled }
+import ./round { Polled }
 
 fn finding_for(name: Str, answer: Answer) -> Finding {
   ranking.assess(Polled { rack: Rack { name, rating: 20 }, answer }, 0)
