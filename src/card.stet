@@ -28,11 +28,8 @@ pub fn Answer.is_complete(self) -> Bool {
   self is :reading(Reading { l1: some(_), l2: some(_), l3: some(_) })
 }
 
-// A failure of the card as a whole, and not of one rack.
-pub table Outage | reason: Str {
-  silent         | "the card stopped answering"
-  unreachable    | "the card couldn't be reached"
-}
+// What one attempt showed to be wrong with the card as a whole, and not with one rack.
+pub type Outage = silent | unreachable
 
 pub data Reply {
   answer: Answer,

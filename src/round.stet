@@ -1,7 +1,7 @@
 // One round of polling, in which the cards are asked side by side, and each for its racks in order.
 import semaphore
 import tasks
-import ./card { Answer, Outage }
+import ./card { Answer }
 import ./inventory { Card, Rack, has_rack_at }
 import ./limiters { Limiters }
 
@@ -9,8 +9,16 @@ const max_attempts = 3
 
 pub data Polled { rack: Rack, answer: Answer }
 
-// A rack's answer, and the outage for which its card is then given up on, if there's one.
-data RackResult { answer: Answer, outage: Outage? = none }
+// Why a card is given up on for the rest of a round, and what its unread racks then say. A recheck
+// tries an unreachable card afresh. In the other two cases the card's limiter has closed for good.
+table GiveUp  | reason: Str {
+  silent      | "not asked, because the card stopped answering"
+  unreachable | "not asked, because the card couldn't be reached"
+  closed      | "the card is accepting no requests"
+}
+
+// A rack's answer, and why its card is then given up on, if it is.
+data RackResult { answer: Answer, give_up: GiveUp? = none }
 
 pub shared port Connections = semaphore.Semaphore
 
@@ -38,11 +46,11 @@ fn poll_card(source: Card) -> List<Answer> {
   claim before read_rack(asked, rack) {
     asked.address == source.address
       and source.racks.get(read_rack.calls.size) == rack
-      and every read_rack(_, _) returned earlier { earlier.outage is none }
+      and every read_rack(_, _) returned earlier { earlier.give_up is none }
   }
 
   claim if succeeds and read_rack.calls.size < source.racks.size {
-    any read_rack(_, _) returned rack_result { rack_result.outage is not none }
+    any read_rack(_, _) returned rack_result { rack_result.give_up is not none }
   }
 
   // Giving up loses no answer, and a rack that wasn't asked has no reading.
@@ -56,24 +64,24 @@ fn poll_card(source: Card) -> List<Answer> {
     }
   }
 
-  var answers = List<Answer>(), outage: Outage? = none
+  var answers = List<Answer>(), give_up: GiveUp? = none
   for at, rack in source.racks {
     invariant answers.size == at and read_rack.calls.size <= at
-    invariant if outage is none {
+    invariant if give_up is none {
       read_rack.calls.size == at
-        and every read_rack(_, _) returned rack_result { rack_result.outage is none }
+        and every read_rack(_, _) returned rack_result { rack_result.give_up is none }
     } else {
-      any read_rack(_, _) returned rack_result { rack_result.outage is not none }
+      any read_rack(_, _) returned rack_result { rack_result.give_up is not none }
     }
 
-    if outage is some(cause) {
-      answers.push(:failed("not asked, because {cause.reason}"))
+    if give_up is some(cause) {
+      answers.push(:failed(cause.reason))
       continue
     }
 
     rack_result = read_rack(source, rack)
     answers.push(rack_result.answer)
-    outage = rack_result.outage
+    give_up = rack_result.give_up
   }
 
   answers
@@ -88,16 +96,20 @@ fn read_rack(source: Card, rack: Rack) -> RackResult {
     any card.ask(_, _) returned reply { identical(reply.answer, result.answer) }
   }
 
-  // A card is given up on exactly when it stops answering, or three attempts all fail to connect.
+  // A card is given up on exactly when it stops answering, three attempts all fail to connect, or
+  // its limiter has closed. A closed card doesn't fail the survey.
   claim if succeeds {
-    (result.outage is :silent) == any card.ask(_, _) returned reply { reply.outage is :silent }
+    (result.give_up is :silent) == any card.ask(_, _) returned reply { reply.outage is :silent }
   }
 
   claim if succeeds {
-    (result.outage is :unreachable)
+    (result.give_up is :unreachable)
       == (card.ask.calls.size == 3
         and every card.ask(_, _) returned reply { reply.outage is :unreachable })
   }
+
+  claim if Limiters.turn returned :closed { succeeds and result.give_up is :closed }
+  claim if succeeds and result.give_up is :closed { Limiters.turn returned :closed }
 
   var attempts = 0, failed_connections = 0
   loop {
@@ -105,20 +117,21 @@ fn read_rack(source: Card, rack: Rack) -> RackResult {
     invariant (failed_connections == attempts)
       == every card.ask(_, _) returned reply { reply.outage is :unreachable }
 
-    reply = ask_in_turn(source, rack)
-      else return RackResult { answer: :failed("the card is accepting no requests") }
+    reply = ask_in_turn(source, rack) catch GiveUp(cause) {
+      return RackResult { answer: :failed(cause.reason), give_up: cause }
+    }
 
     attempts += 1
     if reply.outage is :unreachable { failed_connections += 1 }
-    if not reply.is_worth_retrying or attempts == max_attempts {
-      gives_up = reply.outage is :silent or failed_connections == max_attempts
-      return RackResult { answer: reply.answer, outage: if gives_up { reply.outage } else { none } }
-    }
+
+    answer = reply.answer
+    if reply.outage is :silent { return RackResult { answer, give_up: :silent } }
+    if failed_connections == max_attempts { return RackResult { answer, give_up: :unreachable } }
+    if not reply.is_worth_retrying or attempts == max_attempts { return RackResult { answer } }
   }
 }
 
-// Returns none if the card has closed.
-fn ask_in_turn(source: Card, rack: Rack) -> card.Reply? {
+fn ask_in_turn(source: Card, rack: Rack) -> card.Reply {
   claim before card.ask(_, _) { last Limiters.turn(source.address, _) returned :now }
   claim card.ask.calls.size <= 1
   claim after card.ask(_, _) returned reply {
@@ -137,15 +150,15 @@ fn ask_in_turn(source: Card, rack: Rack) -> card.Reply? {
     }
   }
 
-  // A card that has closed doesn't fail the survey.
-  claim if Limiters.turn returned :closed { succeeds and result is none }
-  claim if succeeds and result is none { Limiters.turn returned :closed }
+  // It gives up just when the card has closed.
+  claim if Limiters.turn returned :closed { fails GiveUp.closed }
+  claim if fails GiveUp(_) { Limiters.turn returned :closed }
 
   loop {
     match Limiters.turn(source.address, Clock.monotonic()) {
       :now => break
       :after(delay) => sleep(delay)
-      :closed => return none
+      :closed => fail GiveUp.closed
     }
   }
 
