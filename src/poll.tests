@@ -42,7 +42,7 @@ table FakeStatus  | code: Int {
   gateway_timeout | 504
 }
 
-type FakeBody = whole | not_json | broken_off | stalled | trickling
+type FakeBody = whole | empty | not_json | never_begun | broken_off | stalled | trickling
 
 // A response in which any status can come with any headers and any body.
 data Mixture {
@@ -61,14 +61,16 @@ type Behavior =
   | answer(delay_ms: Delay)
   | leave_out_l2
   | busy(FakeLimit)
-  | busy_and_drop
   | drop(Drop, after: SilentSeconds)
-  | refuse(retry_after: FakeSeconds)
-  | refuse_and_break_off(retry_after: FakeSeconds)
   | hang
   | freeze(FrozenSeconds)  // On waking, it reads this request and any others that are waiting.
   | redirect
   | respond(Mixture)
+
+// A 429 that asks for a pause.
+fn refusal(retry_after: FakeSeconds) -> Behavior {
+  :respond(Mixture { status: :too_many, retry_after, body: :empty })
+}
 
 // What becomes of one attempt to connect.
 type Dial = accepted | refused(net.NotConnected) | ignored
@@ -148,24 +150,11 @@ fn FakeCard.receive(edit self, sent_ms: Int, rack: Str) -> List<Step> {
       @limit_in_force = min(limit, @script.limit)
       response(200, "x-ratelimit-limit: {@limit_in_force}\r\n", phases_json(rack))
     }
-    :busy_and_drop => {
-      @limit_in_force = 1
-      [Step { action: :close }]
-    }
     :drop(how, seconds) => {
       @limit_in_force = 1
       end = Step { after_ms: seconds * 1000, action: if how is :reset { :reset } else { :close } }
       if how is :close_in_headers { return [test_peers.send(0, "HTTP/1.1 200 X\r\n"), end] }
       [end]
-    }
-    :refuse(seconds) => {
-      @paused_until_ms = at_ms + seconds * 1000
-      response(429, "retry-after: {seconds}\r\n", "")
-    }
-    :refuse_and_break_off(seconds) => {
-      @paused_until_ms = at_ms + seconds * 1000
-      head = "HTTP/1.1 503 X\r\nretry-after: {seconds}\r\ncontent-length: 99\r\n\r\n"
-      [test_peers.send(0, head), Step { action: :close }]
     }
     :hang => []
     :freeze(_) => response(200, "", phases_json(rack), at_ms - sent_ms)
@@ -200,10 +189,13 @@ fn Mixture.steps(self, rack: Str) -> List<Step> {
     headers.add("retry-after: {pause}\r\n")
   }
 
-  start = "HTTP/1.1 {@status.code} X\r\n{headers}content-length: 999\r\n\r\n{phases_json(rack)}"
+  head = "HTTP/1.1 {@status.code} X\r\n{headers}content-length: 999\r\n\r\n"
+  start = head + phases_json(rack)
   match @body {
     :whole => response(@status.code, headers, phases_json(rack))
+    :empty => response(@status.code, headers, "")
     :not_json => response(@status.code, headers, "<h1>Busy</h1>")
+    :never_begun => [test_peers.send(0, head), Step { action: :close }]
     :broken_off => [test_peers.send(0, start), Step { action: :close }]
     :stalled => [test_peers.send(0, start)]
     :trickling => [test_peers.send(0, start)] + List.filled(20, test_peers.send(900, " "))
@@ -270,7 +262,7 @@ fn Run.arrival_seconds(self, card_index: Int) -> List<Int> {
   @arrivals_ms[card_index].map(ms => ms / 1000)
 }
 
-// ## A plain model of the rules in NOTES.md for trying again and giving up
+// ## A plain model of the rules in README.md and NOTES.md for trying again and giving up
 
 type Attempt = read(has_l2: Bool) | retry | give_up | unanswered
 
@@ -283,7 +275,7 @@ fn Behavior.attempt(self) -> Attempt {
     :respond(Mixture { status: :gateway_timeout, .. }) => :unanswered
     :respond(mixture) if mixture.status.code >= 500 and mixture.after >= 3 => :unanswered
     :drop(_, seconds) if seconds >= 3 => :unanswered
-    :busy_and_drop | :drop(_, _) | :refuse(_) | :refuse_and_break_off(_) => :retry
+    :drop(_, _) => :retry
     :respond(Mixture { status: :ok, body: :whole, .. }) => :read(true)
     :redirect | :respond(Mixture { status: :moved | :not_found, .. }) => :give_up
     :respond(_) => :retry
@@ -291,7 +283,7 @@ fn Behavior.attempt(self) -> Attempt {
 }
 
 fn Mixture.closes_card(self) -> Bool {
-  @limit == 0 or (@status is :moved and @body is :broken_off | :stalled | :trickling)
+  @limit == 0 or (@status is :moved and @body is :never_begun | :broken_off | :stalled | :trickling)
 }
 
 const stopped_answering = Answer.failed("not asked, because the card stopped answering")
@@ -355,7 +347,26 @@ fn as_modeled(answer: Answer) -> Answer? {
   if answer is :failed(reason) and not reason.starts_with("not asked") { none } else { answer }
 }
 
-// ## Tests
+fn expect_as_modeled(scripts: [Script], recheck_wait: Duration? = none) {
+  got = run(scripts, recheck_wait: recheck_wait)
+  var readings = List<Answer?>(), total = Recheck { incomplete: 0, completed: 0 }
+  for i, script in scripts {
+    var model = modeled(script, first_rack: readings.size)
+    if recheck_wait is not none {
+      recheck = model.recheck(script, first_rack: readings.size)
+      total.incomplete += recheck.incomplete
+      total.completed += recheck.completed
+    }
+
+    expect got.arrivals_ms[i].size == model.requests
+    readings.extend(model.readings)
+  }
+
+  expect got.answers.map(answer => as_modeled(answer)) == readings
+  expect got.recheck == recheck_wait.map(_ => total)
+}
+
+// ## One round
 
 test "cards are polled side by side, each as fast as its own limit allows" {
   got = run([Script { limit: 3, seconds: 1, racks: 7 }, Script { limit: 1, seconds: 2, racks: 3 }])
@@ -377,9 +388,9 @@ test "a missing phase is passed on as missing" {
 
 test "a request that fails is sent again" {
   failure = each(
-    Behavior.busy_and_drop,
-    :refuse(3),
-    :refuse_and_break_off(3),
+    Behavior.drop(:close, 0),
+    refusal(3),
+    :respond(Mixture { status: :unavailable, retry_after: 3, body: :never_begun }),
     :respond(Mixture { body: :stalled }),
     :respond(Mixture { status: :timed_out }),
   )
@@ -388,7 +399,7 @@ test "a request that fails is sent again" {
 }
 
 test "a rack is given up after three attempts, and the next is still read" {
-  behaviors = List.filled(3, Behavior.refuse(1))
+  behaviors = List.filled(3, refusal(1))
   got = run([Script { limit: 4, seconds: 1, racks: 2, behaviors }])
   expect got.answers == [:failed("the card answered with status 429"), expected(1)]
 }
@@ -408,7 +419,7 @@ test "a card that can't be reached three times for a rack loses only its unread 
 test "a card that's reached in any of a rack's attempts is still asked for its next rack" {
   var dials = List.filled(3, Dial.refused(:not_listening))
   dials[each(0..3)] = :accepted
-  behaviors = [each(Behavior.busy_and_drop, :respond(Mixture { status: :unavailable }))]
+  behaviors = [each(Behavior.drop(:close, 0), :respond(Mixture { status: :unavailable }))]
 
   // The next rack's first two attempts fail too, which doesn't add to the count.
   got = run([
@@ -524,7 +535,7 @@ test "a quicker failure is tried again, and so is a slow one that's neither a 5x
 
 test "a wait for a connection doesn't make a quick failure a slow one" {
   slow = List.filled(128, Script { limit: 1, seconds: 1, racks: 1, behaviors: [:freeze(10)] })
-  failure = each(Behavior.busy_and_drop, :respond(Mixture { status: :unavailable }))
+  failure = each(Behavior.drop(:close, 0), :respond(Mixture { status: :unavailable }))
   got = run(slow + [Script { limit: 1, seconds: 2, racks: 1, behaviors: [failure] }])
   expect got.answers[128] == expected(128) and got.arrival_seconds(128) == [11, 13]
 }
@@ -577,15 +588,19 @@ test "whatever a response says, the card is asked just as often as it allows" (m
 test "whatever the cards do, none is asked too often, and each rack gets its own answer" (
   scripts: [Script; 3],
 ) {
-  got = run(scripts)
-  var readings = List<Answer?>()
-  for i, script in scripts {
-    model = modeled(script, first_rack: readings.size)
-    expect got.arrivals_ms[i].size == model.requests
-    readings.extend(model.readings)
-  }
+  expect_as_modeled(scripts)
+}
 
-  expect got.answers.map(answer => as_modeled(answer)) == readings
+// Generated scripts seldom have several passing failures in a row, so every short run is tried.
+test "each run of passing failures gets the attempts that the model gives it" {
+  choices: List<Behavior> = [
+    :answer(0),
+    :drop(:close, 0),
+    refusal(1),
+    :respond(Mixture { status: :unavailable, retry_after: 3, body: :never_begun }),
+  ]
+  behaviors = [each(choices), each(choices), each(choices), each(choices)]
+  expect_as_modeled([Script { limit: 2, seconds: 1, racks: 2, behaviors }], each(none, 0s))
 }
 
 // ## Rechecks
@@ -627,7 +642,7 @@ test "a card that still can't be reached is given up on again, and keeps its fir
 test "a rack that a recheck doesn't complete keeps its first answer, and isn't gone back for twice" {
   (behaviors, first): (List<Behavior>, Answer) = each(
     ([:leave_out_l2, :redirect], expected(0, has_l2: false)),
-    ([:leave_out_l2, :refuse(1), :refuse(1), :refuse(1)], expected(0, has_l2: false)),
+    ([:leave_out_l2, refusal(1), refusal(1), refusal(1)], expected(0, has_l2: false)),
     ([:leave_out_l2, :hang], expected(0, has_l2: false)),
     ([:redirect, :leave_out_l2], :failed("the card answered with status 307")),
   )
@@ -664,16 +679,5 @@ test "whatever the cards do, a recheck asks none too often, and completes the ra
   scripts: [Script; 3],
   wait: WaitSeconds,
 ) {
-  got = run(scripts, recheck_wait: 1s * wait)
-  var readings = List<Answer?>(), total = Recheck { incomplete: 0, completed: 0 }
-  for i, script in scripts {
-    var model = modeled(script, first_rack: readings.size)
-    recheck = model.recheck(script, first_rack: readings.size)
-    expect got.arrivals_ms[i].size == model.requests
-    readings.extend(model.readings)
-    total.incomplete += recheck.incomplete
-    total.completed += recheck.completed
-  }
-
-  expect got.answers.map(answer => as_modeled(answer)) == readings and got.recheck == total
+  expect_as_modeled(scripts, recheck_wait: 1s * wait)
 }
