@@ -104,12 +104,37 @@ test "the largest currents fit" {
 
 // Few orders are drawn, so that the phases often share one.
 type LowOrder = Int where 2 <= it <= 5
-data DrawnPhase { fundamental: Sinusoid, listed: List<(LowOrder, Sinusoid)> }
+data DrawnPhase { fundamental: Sinusoid, listed: List<(LowOrder, Sinusoid)>, thd: Thd }
 
-fn DrawnPhase.phase(self) -> Phase {
+// The phase of a card that sends its list, its THD or both.
+fn DrawnPhase.phase(self, has_list: Bool = true, has_thd: Bool = false) -> Phase {
+  if not has_list {
+    return Phase { fundamental: @fundamental, harmonics: :thd(@thd) }
+  }
+
   var spectrum = Spectrum()
   for (order, harmonic) in @listed { spectrum[order] = harmonic }
-  Phase { fundamental: @fundamental, harmonics: :listed(spectrum, none) }
+  thd = if has_thd { some(@thd) } else { none }
+  Phase { fundamental: @fundamental, harmonics: :listed(spectrum, thd) }
+}
+
+fn Sinusoid.within_40_amps(self) -> Sinusoid {
+  Sinusoid { ..self, amps: Amps.units(@amps.units % 4001) }
+}
+
+// Among a real rack's currents, a list and a THD are far more often near each other.
+fn DrawnPhase.within_40_amps(self) -> DrawnPhase {
+  listed = @listed.map(((order, harmonic)) => (order, harmonic.within_40_amps()))
+  DrawnPhase { ..self, fundamental: @fundamental.within_40_amps(), listed }
+}
+
+data Figures { neutral: Amps, worst: Amps, phases: List<Amps> }
+
+fn figures(drawn: [DrawnPhase], has_list: Bool, has_thd: Bool) -> Figures {
+  phases = drawn.map(each_phase => each_phase.phase(has_list, has_thd))
+  current = neutral(phases[0], phases[1], phases[2], 0)
+  worst = current.worst else panic("the harmonics are readable")
+  Figures { neutral: current.amps, worst, phases: phases.map(phase => phase.rms_amps(0)) }
 }
 
 // The current at one point of the mains cycle, scaled so that its RMS value is in amps.
@@ -166,6 +191,21 @@ test "a card that gives a THD for a list never makes the worst look better" (
   thd: Thd = Percent.units(tenths)
   hidden.harmonics = each(:thd(thd), :not_given)
   expect neutral(phases[0], phases[1], phases[2], thd).worst is some(worst) and worst >= actual
+}
+
+test "neither a list nor a THD hides the current that the other shows" (large: [DrawnPhase; 3]) {
+  drawn = each(large.map(phase => phase.within_40_amps()), copy large[..])
+  both = figures(drawn, has_list: true, has_thd: true)
+  lists = figures(drawn, has_list: true, has_thd: false)
+  thds = figures(drawn, has_list: false, has_thd: true)
+  expect both.neutral == lists.neutral and both.worst >= lists.worst
+
+  for i, amps in both.phases {
+    expect amps >= lists.phases[i] and amps + 0.2 >= thds.phases[i]
+
+    // This list leaves current out, so nothing is known to cancel. The other two may be 0.20 A low.
+    if thds.phases[i] > lists.phases[i] + 0.2 { expect both.worst + 0.4 >= thds.worst }
+  }
 }
 
 test "the neutral lies between its fundamental and the sum of the phases" (

@@ -154,48 +154,26 @@ test "a NaN or a repeated key spoils the whole answer, even among the harmonics"
   expect reply.answer == :failed("the card's answer isn't JSON") and reply.is_worth_retrying
 }
 
-// ## Lists beside THDs
+// ## Drawn phases
 
-type DrawnAmps = phasor.Amps where 0 <= it <= 40
-type DrawnAngle = Int where 0 <= it < 360
-data DrawnCurrent { amps: DrawnAmps, degrees: DrawnAngle }
-data DrawnPhase { fundamental: DrawnCurrent, third: DrawnCurrent?, fifth: DrawnCurrent?, thd: Thd }
+fn Sinusoid.members(self) -> Text { "\"amps\": {@amps}, \"degrees\": {@angle}" }
 
-fn DrawnCurrent.members(self) -> Text { "\"amps\": {@amps}, \"degrees\": {@degrees}" }
+fn list_member(spectrum: Spectrum) -> Text {
+  entries = spectrum.map((order, harmonic) => "\{\"order\": {order}, {harmonic.members()}\}")
+  member("harmonics", "[" + entries.join(", ") + "]")
+}
 
-// The phase as it's read from a card that sends its list, its THD or both.
-fn DrawnPhase.read(self, has_list: Bool, has_thd: Bool) -> Phase {
-  entries = [(3, @third), (5, @fifth)].filter_map(
-    ((order, current)) => "\{\"order\": {order}, {(try current).members()}\}"
+test "a phase is read just as its card wrote it, with a list, a THD, both or neither" (
+  fundamental: Sinusoid,
+  spectrum: Spectrum,
+  thd: Thd,
+) {
+  (members, harmonics): (Text, Harmonics) = each(
+    (list_member(spectrum), :listed(spectrum, none)),
+    (member("thd_percent", "{thd}"), :thd(thd)),
+    (list_member(spectrum) + member("thd_percent", "{thd}"), :listed(spectrum, thd)),
+    ("", :not_given),
   )
-  var members = @fundamental.members()
-  if has_list { members.add(", \"harmonics\": [" + entries.join(", ") + "]") }
-  if has_thd { members.add(", \"thd_percent\": {@thd}") }
-
-  answer = ask_card(web.reply(200, "\{\"L1\": \{{members}\}\}")).answer
-  :reading(Reading { l1: some(phase), .. }) = answer else panic("the phase isn't missing")
-  phase
-}
-
-data Figures { neutral: phasor.Amps, worst: phasor.Amps, phases: List<phasor.Amps> }
-
-fn figures(drawn: [DrawnPhase], has_list: Bool, has_thd: Bool) -> Figures {
-  phases = drawn.map(phase => phase.read(has_list, has_thd))
-  neutral = harmonics.neutral(phases[0], phases[1], phases[2], 0)
-  worst = neutral.worst else panic("the harmonics are readable")
-  Figures { neutral: neutral.amps, worst, phases: phases.map(phase => phase.rms_amps(0)) }
-}
-
-test "neither a list nor a THD hides the current that the other shows" (drawn: [DrawnPhase; 3]) {
-  both = figures(drawn, has_list: true, has_thd: true)
-  lists = figures(drawn, has_list: true, has_thd: false)
-  thds = figures(drawn, has_list: false, has_thd: true)
-  expect both.neutral == lists.neutral and both.worst >= lists.worst
-
-  for i, amps in both.phases {
-    expect amps >= lists.phases[i] and amps + 0.2 >= thds.phases[i]
-
-    // This list leaves current out, so nothing is known to cancel. The other two may be 0.20 A low.
-    if thds.phases[i] > lists.phases[i] + 0.2 { expect both.worst + 0.4 >= thds.worst }
-  }
+  expect ask_card(web.reply(200, "\{\"L1\": \{{fundamental.members()}{members}\}\}")).answer
+    == :reading(Reading { l1: Phase { fundamental, harmonics }, l2: none, l3: none })
 }
