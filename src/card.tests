@@ -20,7 +20,7 @@ test "a refusal, a timeout, an unknown host and a bad certificate are failures t
   expect reply.outage == :unreachable and reply.is_worth_retrying and reply.cap == :unknown
 }
 
-test "a dropped connection, or a fault on the survey's side, is no outage of the card" {
+test "a connection that drops at once, or a fault on the survey's side, is no outage of the card" {
   reply = ask_card(each(:lost(:no_response), :not_sent(:peer_closed), :not_sent(:too_many)))
   expect reply.outage is none and reply.is_worth_retrying
 }
@@ -63,7 +63,7 @@ test "a rack that the card doesn't know isn't retried" {
     and not reply.is_worth_retrying
 }
 
-test "only a 408, a 429 and a 5xx are retried, of the statuses that give no reading" {
+test "of the failing statuses, only a 408, a 429 and a quick 5xx other than 504 are retried" {
   status = u16(each(201..600))
   reply = ask_card(web.reply(status, one_phase))
   expect reply.answer == :failed("the card answered with status {status}")
@@ -72,14 +72,14 @@ test "only a 408, a 429 and a 5xx are retried, of the statuses that give no read
     == (status == 408 or status == 429 or (status >= 500 and status != 504))
 }
 
-test "a 5xx is slow from 3 s into the attempt, counting the time to connect" {
+test "a 5xx means a frozen card from 3 s into the attempt, counting the time to connect" {
   (first_byte, outage): (Duration, Outage?) = each((999_999us, none), (1s, :silent))
   timing = web.Timing { connect: 1s, handshake: 1s, first_byte }
   reply = ask_card(:response(web.Response { status: each(500, 503, 599), timing }))
   expect reply.outage == outage and reply.is_worth_retrying == (outage is none)
 }
 
-test "so is a dropped connection, or a 5xx whose headers can't be seen" {
+test "a drop or a 5xx with unseen headers means a frozen card from 3 s on, and a 504 at once" {
   sent: web.SendResult = each(
     :lost(each(:no_response, :bad_headers)),
     :not_sent(:peer_closed),

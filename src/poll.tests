@@ -522,7 +522,7 @@ test "a card that a proxy gave up on isn't asked again, and loses only its unrea
     == [stopped_answering, stopped_answering] + List.filled_by(4, i => expected(4 + i))
 }
 
-test "a quicker failure is tried again, and so is a slow one that's neither a 5xx nor a drop" {
+test "a failure in under 3 s is tried again, as is a slow one that's neither a 5xx nor a drop" {
   failure = each(
     Behavior.respond(Mixture { status: each(:bad_gateway, :unavailable), after: 2 }),
     :drop(each(Drop.all), 2),
