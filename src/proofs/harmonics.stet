@@ -47,7 +47,7 @@ proof fn lists_are_within_in_step(
   :listed(list3, _) = l3.harmonics else return
   listed = rss_of(list1) + rss_of(list2) + rss_of(list3)
   in_step = in_step_amps(l1, l2, l3, assumed) else 0
-  prove 0 <= listed <= in_step
+  prove 0 <= listed <= in_step  // Each phase's harmonic current is at least its list's RSS.
   prove listed.units * listed.units <= in_step.units * in_step.units
 }
 
@@ -157,27 +157,17 @@ pub proof fn a_thd_lowers_nothing(
       and (with_thd.worst else 0) >= (without_thd.worst else 0)
   }
 
+  // Adding a THD can make a list short, but never full. The prover can do without the second line.
   prove if l1.is_listed_in_full() { plain1.is_listed_in_full() }
   prove if l2.is_listed_in_full() { plain2.is_listed_in_full() }
   prove if l3.is_listed_in_full() { plain3.is_listed_in_full() }
 
   plain_total = in_step_amps(plain1, plain2, plain3, assumed) else 0
   total = in_step_amps(l1, l2, l3, assumed) else 0
-  prove 0 <= plain_total <= total
   prove plain_total.units * plain_total.units <= total.units * total.units
   if neutral(l1, l2, l3, assumed) returns with_thd
-      and neutral(plain1, plain2, plain3, assumed) returns without_thd
-      and with_thd.worst is some(worst)
-      and without_thd.worst is some(plain_worst) {
-    fundamental = without_thd.fundamental.amps
-    prove with_thd.fundamental.amps == fundamental and with_thd.amps == without_thd.amps
-    prove rss.squares([fundamental, plain_total]) <= rss.squares([fundamental, total])
-    if plain1.is_listed_in_full() and plain2.is_listed_in_full() and plain3.is_listed_in_full() {
-      prove plain_worst == without_thd.amps <= worst
-    } else {
-      prove rss.is_within([fundamental, total], worst)
-      prove rss.is_within([fundamental, plain_total], worst)
-      prove plain_worst <= worst
-    }
+      and neutral(plain1, plain2, plain3, assumed) returns without_thd {
+    prove with_thd.fundamental.amps == without_thd.fundamental.amps
+      and with_thd.amps == without_thd.amps
   }
 }
