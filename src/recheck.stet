@@ -28,6 +28,13 @@ pub fn recheck_incomplete(cards: [Card], edit polled: List<Polled>, wait: Durati
   claim polled.map(entry => entry.rack) == (old polled).map(entry => entry.rack)
   claim before card.ask(site, name) { has_rack_at(cards, site, name) }
 
+  // Each card keeps its address, and so its limiter.
+  claim before poll_round(again) {
+    again.size == cards.size and every i, source in again {
+      source.address == cards[i].address and source.site == cards[i].site
+    }
+  }
+
   // No complete reading changes, and no rack loses a phase.
   claim every i, first in old polled {
     phase_count(polled[i].answer) >= phase_count(first.answer)

@@ -89,6 +89,7 @@ fn poll_card(source: Card) -> List<Answer> {
 
 fn read_rack(source: Card, rack: Rack) -> RackResult {
   claim card.ask.calls.size <= 3
+  claim before ask_in_turn(asked, _) { asked.address == source.address }
 
   // A reading is one that this rack's own card gave, when it was asked for this rack.
   claim before card.ask(site, name) { site == source.site and name == rack.name }
