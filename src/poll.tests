@@ -172,7 +172,7 @@ fn FakeCard.receive(edit self, sent_ms: Int, rack: Str) -> List<Step> {
   }
 }
 
-// The lowest limit that NOTES.md lets a card enforce after this response.
+// The lowest limit that README.md and NOTES.md let a card enforce after this response.
 fn Mixture.next_limit(self, usual: Int) -> Int {
   is_doubtful = @status is :too_many or (@status is not :ok and @limit is none)
   min(@limit else usual, if is_doubtful { 1 } else { usual })
